@@ -1,0 +1,21 @@
+# Notes
+
+## Open questions
+- **Does "declaration order" include the order of a record's fields?** It's taken to, so fields and
+  cases are matched by name, and reordering them keeps the fingerprint. That suits formats that send
+  names. Partners whose fields travel by position have to put the position in the name, as in
+  `"02 amount"`, or they could agree on a fingerprint and still misread each other.
+- **What counts toward a path's length?** Every step does: a field, a case, a list's or an array's
+  item, and an optional's content. An alias doesn't.
+
+## Rules that must always hold
+1. Two types with the same structure get the same fingerprint, whatever order they were declared
+   in, whatever aliases they go through, and however far either is unrolled.
+2. If a field's name or a width differs anywhere that a type can reach, its fingerprint differs,
+   short of a collision in 64 bits.
+3. Editing one type never changes the fingerprint of a type that can't reach it.
+4. After any edits, a fingerprint is the one that a partner starting from scratch would get, and
+   only the types that reach an edit were hashed again.
+5. A reported path really separates the two types, and no shorter one does. There's no path only if
+   they have the same structure.
+6. A fingerprint is the same on every machine and in every release.
