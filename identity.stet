@@ -1,0 +1,56 @@
+// What's known about a type once it has been hashed, and the bytes that are hashed to find that
+// out.
+import sha256
+import ./cycle { Cycle }
+import ./order { Digest }
+import ./types { Shape }
+
+// Two types have the same structure when their identities are written as the same bytes. Digests
+// are kept whole, so that two parts that share a short fingerprint aren't mistaken for each other.
+pub type Identity =
+  | scalar(Shape)
+  | tree(Digest)  // This is the outline of a part that's on no cycle, though it may lead to some.
+  | member(Frozen<Cycle>, u32)
+
+const tree_tag: u8 = '#'
+const member_tag: u8 = '@'
+const inside_tag: u8 = '*'
+
+// Builds one hash after another in the same memory.
+pub type Writer { bytes: List<u8> }
+
+pub fn Writer.new() -> Writer { Writer { bytes: [] } }
+
+pub fn Writer.add_shape(edit self, shape: Shape) {
+  @bytes.push(shape.kind.tag)
+  @bytes.put_be32(shape.width)
+}
+
+pub fn Writer.add_name(edit self, name: Str) {
+  @bytes.put_be32(u32(name.size))
+  @bytes.extend(name)
+}
+
+pub fn Writer.add_identity(edit self, identity: Identity) {
+  match identity {
+    :scalar(shape) => @add_shape(shape)
+    :tree(digest) => {
+      @bytes.push(tree_tag)
+      @bytes.extend(digest)
+    }
+    :member(cycle, member) => {
+      @bytes.push(member_tag)
+      @bytes.extend(cycle.digest)
+      @bytes.put_be32(member)
+    }
+  }
+}
+
+// Stands in for a child that's on the same cycle, and so can't be hashed first.
+pub fn Writer.add_inside_link(edit self) { @bytes.push(inside_tag) }
+
+pub fn Writer.finish(edit self) -> Digest {
+  digest = sha256.sha256(@bytes)
+  @bytes.clear()
+  digest
+}
