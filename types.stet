@@ -47,3 +47,18 @@ pub data DuplicateField { name: Text }
 pub DuplicateField is Shown {
   fn text(self) -> Text { "two fields are named {@name}" }
 }
+
+// Why a name doesn't stand for a type.
+pub type Unresolved =
+  | undefined(Text)
+  // This name is an alias that leads back to itself through nothing but aliases.
+  | alias_loop(Text)
+
+pub Unresolved is Shown {
+  fn text(self) -> Text {
+    match self {
+      :undefined(name) => "the type {name} isn't defined"
+      :alias_loop(name) => "the type {name} is only an alias for itself"
+    }
+  }
+}

@@ -1,0 +1,121 @@
+fn schema_of(definitions: [(Text, Type)]) -> Schema {
+  var schema = Schema.new()
+  for (name, definition) in definitions { schema.define(name, definition) }
+  schema
+}
+
+fn print_of(definition: Type) -> Fingerprint {
+  var schema = schema_of([("It", definition)])
+  schema.fingerprint("It")
+}
+
+fn fare(amount: Type, rule: Type) -> Type { :record([("amount", amount), ("rules", :list(rule))]) }
+fn rule(inner: Type) -> Type { :record([("carrier", :chars(2)), ("fares", :list(inner))]) }
+fn pair(left: Type, right: Type) -> Type { :record([("left", left), ("right", right)]) }
+
+fn fares() -> Schema {
+  schema_of([("Fare", fare(:unsigned(32), :named("Rule"))), ("Rule", rule(:named("Fare")))])
+}
+
+test "order, names and aliases don't change a fingerprint" {
+  var ours = fares()
+  var theirs = schema_of([
+    ("Condition", :record([("fares", :list(:named("Price"))), ("carrier", :chars(2))])),
+    ("Price", :named("Tariff")),
+    ("Tariff", fare(:named("Cents"), :named("Condition"))),
+    ("Cents", :unsigned(32)),
+  ])
+
+  expect theirs.fingerprint("Condition") == ours.fingerprint("Rule")
+  expect theirs.fingerprint("Price") == ours.fingerprint("Fare")
+  expect ours.fingerprint("Fare") != ours.fingerprint("Rule")
+}
+
+test "unrolling doesn't change a fingerprint" {
+  var schema = fares()
+  schema.define("Before", fare(:unsigned(32), rule(:named("Fare"))))
+  schema.define("Twice", fare(:unsigned(32), rule(fare(:unsigned(32), rule(:named("Twice"))))))
+  expect schema.fingerprint(each("Before", "Twice")) == schema.fingerprint("Fare")
+}
+
+test "a loop joins the higher of two cycles, even if a copy of the lower was hashed later" {
+  var schema = schema_of([
+    ("Low", :list(:named("Low"))),
+    ("High", :record([("a", :named("Low")), ("b", :named("High")), ("c", :named("High"))])),
+    ("Copy", :list(:named("Copy"))),
+    ("Loop", :record([("a", :named("Copy")), ("b", :named("High")), ("c", :named("Loop"))])),
+  ])
+
+  expect schema.fingerprint("High") == schema.fingerprint("Loop")
+}
+
+test "kinds, widths and field names all enter into a fingerprint" {
+  all: List<Type> = [
+    :boolean,
+    :text,
+    :unsigned(8),
+    :unsigned(9),
+    :signed(8),
+    :signed(9),
+    :float(8),
+    :float(9),
+    :chars(8),
+    :chars(9),
+    :list(:text),
+    :optional(:text),
+    :array(0, :text),
+    :array(1, :text),
+    :record([]),
+    :choice([]),
+    :record([("", :text)]),
+    :choice([("", :text)]),
+    :record([("a", :text)]),
+    :record([("A", :text)]),
+    :record([("a", :text), ("bc", :text)]),
+    :record([("ab", :text), ("c", :text)]),
+    pair(:text, :boolean),
+    pair(:boolean, :text),
+    pair(:named("It"), :text),
+    pair(:text, :named("It")),
+    pair(:named("It"), :named("It")),
+  ]
+
+  expect Set.of(all.map(each => print_of(each))).size == all.size
+}
+
+test "a broken name only stops the types that reach it" {
+  var schema = fares()
+  schema.define("Trip", pair(:named("Fare"), :list(:named("Leg"))))
+  schema.define("Echo", :named("Echo"))
+  schema.define("Call", :list(:named("Echo")))
+  expect schema.fingerprint("Trip") fails :undefined("Leg")
+  expect schema.fingerprint("Call") fails :alias_loop("Echo")
+  expect schema.fingerprint("Nothing") fails :undefined("Nothing")
+  expect schema.fingerprints() fails :undefined("Leg")
+  expect schema.fingerprint("Fare") succeeds
+
+  schema.define("Leg", :named("Trip"))
+  schema.define("Echo", :text)
+  expect schema.fingerprints().size == 6
+  expect schema.fingerprints()["Leg"] == schema.fingerprint("Trip")
+}
+
+test "a refused definition leaves the old one" {
+  var schema = fares()
+  before = schema.fingerprints()
+  expect schema.define("Fare", :choice([("a", :text), ("a", :text)])) fails DuplicateField {
+    name: "a",
+  }
+
+  expect schema.fingerprints() == before
+}
+
+test "problems and fingerprints read well" {
+  expect "{Unresolved.undefined("Leg")}" == "the type Leg isn't defined"
+  expect "{Unresolved.alias_loop("Leg")}" == "the type Leg is only an alias for itself"
+  expect "{DuplicateField { name: "a" }}" == "two fields are named a"
+
+  small = Fingerprint { value: 0x1f2 }
+  expect "{small}" == "00000000000001f2" and small.bytes() == [0, 0, 0, 0, 0, 0, 1, 0xf2]
+  expect Fingerprint.from_bytes(small.bytes()) == small and Fingerprint.from_bytes([1]) is none
+}
