@@ -26,12 +26,20 @@ pub fn Schema.new() -> Schema {
 }
 
 // Adds a definition, or replaces the one with this name. It may refer to names that aren't defined
-// yet. Nothing is hashed until a fingerprint is asked for.
+// yet. Nothing is hashed until a fingerprint is asked for. Repeating a definition isn't an edit, so
+// a caller can define everything again when a file changes.
 pub fn Schema.define(edit self, name: Str, definition: Type) fails DuplicateField {
   claim if fails { identical(self, old self) }
 
   @definitions.define(name, body.flatten(definition))
 }
+
+// Returns false if there was no such definition. The types that reach it have no fingerprint until
+// it's defined again.
+pub fn Schema.remove(edit self, name: Str) -> Bool { @definitions.remove(name) }
+
+// How many times a definition has been hashed so far, which shows what an edit has cost.
+pub fn Schema.hashed_count(self) -> Int { @refresher.hashed_count }
 
 // Hashes whatever the type reaches that isn't up to date. It fails only if this type reaches a name
 // that doesn't stand for anything, whatever state the rest of the schema is in.

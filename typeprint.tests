@@ -100,6 +100,45 @@ test "a broken name only stops the types that reach it" {
   expect schema.fingerprints()["Leg"] == schema.fingerprint("Trip")
 }
 
+test "an edit rehashes only the types that reach it, when they're asked for" {
+  var schema = fares()
+  schema.define("Airport", :chars(3))
+  schema.define("Ticket", pair(:named("Airport"), :named("Fare")))
+  before = schema.fingerprints()
+  expect schema.hashed_count() == 4
+
+  schema.define("Airport", :chars(4))
+  schema.define("Rule", rule(:named("Fare")))  // This is what it was already.
+  expect schema.fingerprint("Fare") == before["Fare"] and schema.hashed_count() == 4
+  expect schema.fingerprint("Ticket") != before["Ticket"] and schema.hashed_count() == 6
+
+  schema.define("Airport", :chars(3))
+  expect schema.fingerprints() == before and schema.hashed_count() == 8
+}
+
+test "a removed type is missed only by those that reach it" {
+  var schema = fares()
+  schema.define("Ticket", :list(:named("Fare")))
+  before = schema.fingerprints()
+  expect schema.remove("Ticket") and not schema.remove("Ticket")
+  expect schema.fingerprints() == before.filter((name, _) => name != "Ticket")
+  expect schema.remove("Rule") and not schema.remove("Rule")
+  expect schema.fingerprint("Fare") fails :undefined("Rule")
+}
+
+test "a steady turnover of names needs no more memory" {
+  var schema = fares()
+  for number in 0..100 {
+    schema.define("Draft {number}", :list(:named("Missing {number}")))
+    schema.define("Draft {number}", pair(:named("Fare"), :named("Draft {number}")))
+    _ = schema.fingerprint("Draft {number}")
+    expect schema.remove("Draft {number}")
+  }
+
+  expect schema.definitions.ids.size == 2 and schema.definitions.entries.size == 4
+  expect schema.definitions.entries.sum(entry => entry.dependents.size) == 2
+}
+
 test "a refused definition leaves the old one" {
   var schema = fares()
   before = schema.fingerprints()

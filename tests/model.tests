@@ -155,3 +155,29 @@ pub fn fingerprints(definitions: Definitions) -> Map<Text, u64> {
   all = model.fingerprints()
   Map.of(roots, ((name, root)) => (name, all[root]))
 }
+
+// The names that a name leads to, itself included. These needn't be defined.
+pub fn names_reached(definitions: Definitions, start: Str) -> Set<Text> {
+  var found = Set<Text>(), waiting: List<Type> = [:named(start)]
+  while waiting.pop() is some(whole) {
+    if whole is :named(name) {
+      if not found.has(name) and definitions.get(name) is some(inner) { waiting.push(inner) }
+      found.add(name)
+    } else {
+      for (_, inner) in take_apart(whole).2 { waiting.push(inner) }
+    }
+  }
+
+  found
+}
+
+pub fn is_alias_loop(definitions: Definitions, start: Str) -> Bool {
+  var name: Text = start
+  for _ in 0..definitions.size {
+    some(:named(next)) = definitions.get(name) else return false
+    if next == start { return true }
+    name = next
+  }
+
+  false
+}

@@ -1,0 +1,88 @@
+import random { Rng }
+import typeprint { Fingerprint, Schema, Type }
+import ./model { Definitions }
+import ./samples
+
+const names: List<Text> = ["A", "B", "C", "D", "E", "F"]
+
+// Returns a new definition, or none for a removal.
+fn any_edit(edit rng: Rng) -> Type? {
+  // Using only the first few names leaves some types that can't reach the others.
+  usable = names[..1 + rng.below(names.size)]
+  match rng.below(10) {
+    0 => none
+    1 => :named(samples.pick(edit rng, usable))
+    2 => :unsigned(u32(rng.below(2)))
+    else => samples.any_compound(edit rng, usable, 0.2, 1)
+  }
+}
+
+// Returns a type's fingerprint, having checked it, or the reason that there's none, with the model.
+fn checked(edit schema: Schema, definitions: Definitions, name: Str) -> Fingerprint? {
+  reached = model.names_reached(definitions, name)
+  found = schema.fingerprint(name) catch problem {
+    expect match problem {
+      :undefined(other) => reached.has(other) and not definitions.has(other)
+      :alias_loop(other) => reached.has(other) and model.is_alias_loop(definitions, other)
+    }
+
+    return none
+  }
+
+  expect reached.all(
+    other => definitions.has(other) and not model.is_alias_loop(definitions, other)
+  )
+  expect found.value
+    == model.fingerprints(definitions.filter((other, _) => reached.has(other)))[name]
+  found
+}
+
+test "after any edits, fingerprints are right, and only what reaches an edit changes" (seed: u64) {
+  var rng = random.new(seed), schema = Schema.new(), definitions = Definitions()
+
+  // These are the fingerprints that have been seen since the last edit that each type reaches.
+  var untouched = Map<Text, Fingerprint>()
+  for _ in 0..40 {
+    edited = samples.pick(edit rng, names)
+    untouched.retain((name, _) => not model.names_reached(definitions, name).has(edited))
+    if any_edit(edit rng) is some(whole) {
+      schema.define(edited, whole)
+      definitions[edited] = whole
+    } else {
+      expect schema.remove(edited) == (definitions.swap_remove(edited) is not none)
+    }
+
+    count = schema.hashed_count()
+    for name, before in untouched { expect schema.fingerprint(name) == before }
+    expect schema.hashed_count() == count
+
+    // Asking for only some leaves a mix of stale and current types for the next edit.
+    for _ in 0..rng.below(3) {
+      name = samples.pick(edit rng, names)
+      if checked(edit schema, definitions, name) is none { continue }
+
+      hashed = schema.hashed_count()
+      for other in model.names_reached(definitions, name) {
+        untouched[other] = schema.fingerprint(other)
+      }
+
+      expect schema.hashed_count() == hashed
+    }
+  }
+}
+
+test "an edit rehashes each type that reaches it once" (seed: u64) {
+  var rng = random.new(seed), definitions = samples.near_twins(edit rng)
+  var schema = samples.schema_of(definitions)
+  _ = schema.fingerprints()
+  expect schema.hashed_count() == definitions.size
+
+  edited = samples.pick(edit rng, definitions.keys())
+  definitions[edited] = :optional(definitions[edited])
+  schema.define(edited, definitions[edited])
+
+  var fresh = samples.schema_of(definitions)
+  expect schema.fingerprints() == fresh.fingerprints()
+  reaching = definitions.count((name, _) => model.names_reached(definitions, name).has(edited))
+  expect schema.hashed_count() == definitions.size + reaching
+}
