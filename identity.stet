@@ -12,6 +12,16 @@ pub type Identity =
   | tree(Digest)  // This is the outline of a part that's on no cycle, though it may lead to some.
   | member(Frozen<Cycle>, u32)
 
+pub fn is_same(first: Identity, second: Identity) -> Bool {
+  match first {
+    :scalar(shape) => second is :scalar(other) and other == shape
+    :tree(digest) => second is :tree(other) and other == digest
+    :member(cycle, member) => {
+      second is :member(other, position) and position == member and other.digest == cycle.digest
+    }
+  }
+}
+
 const tree_tag: u8 = '#'
 const member_tag: u8 = '@'
 const inside_tag: u8 = '*'

@@ -8,6 +8,7 @@ pub module
 
 import ./body
 import ./definitions { Definitions }
+import ./difference
 import ./fingerprint
 import ./refresh { Refresher }
 import ./types
@@ -15,6 +16,10 @@ import ./types
 pub type Type = types.Type
 pub type Field = types.Field
 pub type Fingerprint = fingerprint.Fingerprint
+pub type Difference = difference.Difference
+pub type Step = difference.Step
+pub type Shape = types.Shape
+pub type Kind = types.Kind
 pub type DuplicateField = types.DuplicateField
 pub type Unresolved = types.Unresolved
 
@@ -58,6 +63,18 @@ pub fn Schema.fingerprints(edit self) -> Map<Text, Fingerprint> fails Unresolved
   }
 
   all
+}
+
+// Returns the shortest path that separates a type here from one in `other`, which may be this same
+// schema, or none if they have the same structure. Of equally short paths it picks the first by the
+// bytes of its field names. It fails if it meets a broken name before it finds a difference.
+//
+// It hashes nothing, but is quicker after a fingerprint, since it then skips the types that agree.
+pub fn Schema.difference(self, name: Str, other: Schema, other_name: Str) -> Difference?
+    fails Unresolved {
+  ours = @definitions
+  theirs = other.definitions
+  difference.between(ours, ours.id(name), theirs, theirs.id(other_name))
 }
 
 fn Schema.fingerprint_of(edit self, id: definitions.Id) -> Fingerprint fails Unresolved {

@@ -149,6 +149,41 @@ test "a refused definition leaves the old one" {
   expect schema.fingerprints() == before
 }
 
+fn difference_text(ours: Type, theirs: Type) -> Text? {
+  schema = schema_of([("Ours", ours), ("Theirs", theirs)])
+  schema.difference("Ours", schema, "Theirs").map(found => "{found}")
+}
+
+test "a difference says where it is, and what each side has there" {
+  theirs = schema_of([
+    ("Price", fare(:unsigned(32), rule(:named("Wide")))),
+    ("Wide", fare(:unsigned(64), rule(:named("Price")))),
+  ])
+
+  expect fares().difference("Fare", theirs, "Price") == Difference {
+    path: [:field("rules"), :item, :field("fares"), :item, :field("amount")],
+    left: Shape { kind: :unsigned, width: 32 },
+    right: Shape { kind: :unsigned, width: 64 },
+  }
+}
+
+test difference_text {
+  :list(:named("Ours")), :list(:list(:named("Theirs")))       => none
+  :record([]), :choice([])                                    => "record versus choice"
+  :array(2, :text), :array(3, :boolean)                       => "array(2) versus array(3)"
+  :record([]), :record([("tax", :text)])                      => "tax: no such field versus text"
+  :choice([("a", :text)]), :choice([("b", :text)])            => "a: text versus no such field"
+  pair(:list(:text), :text), pair(:list(:boolean), :chars(1)) => "right: text versus chars(1)"
+  :list(:optional(pair(:text, :text))), :list(:optional(pair(:float(32), :boolean))) => "[]?.left: text versus float(32)"
+}
+
+test "a difference isn't guessed at past a broken name" {
+  schema = schema_of([("Trip", :list(:named("Leg"))), ("Echo", :named("Echo"))])
+  expect schema.difference("Trip", schema, "Trip") fails :undefined("Leg")
+  expect schema.difference("Trip", schema, "Echo") fails :alias_loop("Echo")
+  expect schema.difference("Trip", fares(), "Trip") fails :undefined("Trip")
+}
+
 test "problems and fingerprints read well" {
   expect "{Unresolved.undefined("Leg")}" == "the type Leg isn't defined"
   expect "{Unresolved.alias_loop("Leg")}" == "the type Leg is only an alias for itself"

@@ -60,6 +60,36 @@ pub fn Model.is_same(self, first: Int, second: Int) -> Bool {
   true
 }
 
+// The names along the first of the shortest paths that separate two parts, and where each side
+// ends.
+pub data Separation { names: List<Text>, left: Int?, right: Int? }
+
+// Tries every path in turn, apart from those that come back to a pair of parts.
+pub fn Model.separation(self, first: Int, second: Int) -> Separation? {
+  var waiting = Deque<Separation>(), tried = Set<(Int, Int)>()
+  waiting.push_back(Separation { names: [], left: first, right: second })
+  while waiting.pop_front() is some(path) {
+    (some(left), some(right)) = (path.left, path.right) else return path
+    if @parts[left].tag != @parts[right].tag or @parts[left].width != @parts[right].width {
+      return path
+    }
+
+    if not tried.add((left, right)) { continue }
+
+    ours = Map.of_pairs(@parts[left].children)
+    theirs = Map.of_pairs(@parts[right].children)
+    for name in (ours.keys() + theirs.keys()).sorted() {
+      waiting.push_back(Separation {
+        names: path.names + [name],
+        left: ours.get(name),
+        right: theirs.get(name),
+      })
+    }
+  }
+
+  none
+}
+
 // Returns the fingerprint of each part.
 pub fn Model.fingerprints(self) -> List<u64> {
   firsts = List.filled_by(@parts.size, part => {

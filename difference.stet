@@ -1,0 +1,174 @@
+// Finds the shortest path that separates two types, by walking both of them breadth first.
+//
+// Pairs that have been reached are joined in a union-find, as in Hopcroft and Karp's test, and a
+// pair that's joined already is skipped. Whatever separates it separates an earlier pair too, by a
+// path that's no longer. So the walk takes at most one pair for each part, and not each part with
+// each.
+import graph { UnionFind }
+import ./body { Body, Span }
+import ./definitions { Definitions, Id }
+import ./identity
+import ./types { Kind, Shape, Unresolved }
+
+pub type Step =
+  | field(Text)  // This is also the step into one case of a choice.
+  | item         // This goes into a list or an array.
+  | content      // This goes into an optional.
+
+// `left` and `right` are what each type has at the end of the path, or none if it lacks that field.
+pub data Difference { path: List<Step>, left: Shape?, right: Shape? }
+
+// Writes the path as in "rules[].fare?.amount". It's empty if the types differ at the top.
+pub fn Difference.path_text(self) -> Text {
+  var text = ""
+  for at, step in @path {
+    match step {
+      :field(name) => text.add(if at == 0 { name } else { ".{name}" })
+      :item => text.add("[]")
+      :content => text.add("?")
+    }
+  }
+
+  text
+}
+
+pub Difference is Shown {
+  fn text(self) -> Text {
+    contrast = "{describe(@left)} versus {describe(@right)}"
+    if @path.is_empty() { contrast } else { "{@path_text()}: {contrast}" }
+  }
+}
+
+fn describe(found: Shape?) -> Text {
+  if found is some(shape) { "{shape}" } else { "no such field" }
+}
+
+// A part of a definition. It's never a reference, since those are followed.
+data Spot { id: Id, part: u32, shape: Shape, children: Span }
+
+// One of the two types' schemas. `meanings` remembers where its aliases end.
+type Side { all: read Definitions, meanings: Map<Id, Id> = Map() }
+
+// A pair was reached from the one at position `parent`, through the child with this name.
+data Pair { left: Spot, right: Spot, parent: u32, name: Str }
+
+type Walk {
+  pairs: List<Pair> = [],
+  numbers: Map<(Bool, Id, u32), u32> = Map(),  // The Bool is true on the left side.
+  joined: UnionFind = UnionFind.new(),
+}
+
+pub fn between(ours: Definitions, our_id: Id, theirs: Definitions, their_id: Id) -> Difference?
+    fails Unresolved {
+  var left = Side { all: ours }, right = Side { all: theirs }, walk = Walk {}
+  top = Pair { left: left.spot(our_id, 0), right: right.spot(their_id, 0), parent: 0, name: "" }
+  if top.left.shape != top.right.shape {
+    return Difference { path: [], left: top.left.shape, right: top.right.shape }
+  }
+
+  walk.offer(top, ours, theirs)
+  var parent: u32 = 0
+  while parent < walk.pairs.size {
+    var our_fields = Fields.of(ours, walk.pairs[parent].left)
+    var their_fields = Fields.of(theirs, walk.pairs[parent].right)
+    while first_name(our_fields.name(), their_fields.name()) is some(name) {
+      ours_here = our_fields.take_named(name, edit left)
+      theirs_here = their_fields.take_named(name, edit right)
+      if ours_here is some(a) and theirs_here is some(b) and a.shape == b.shape {
+        walk.offer(Pair { left: a, right: b, parent, name }, ours, theirs)
+      } else {
+        path = walk.path_to(parent, name)
+        return Difference { path, left: ours_here?.shape, right: theirs_here?.shape }
+      }
+    }
+
+    parent += 1
+  }
+
+  none
+}
+
+// Queues a pair whose shapes agree, unless nothing new could be learned from it.
+fn Walk.offer(edit self, take pair: Pair, ours: Definitions, theirs: Definitions) {
+  Pair { left, right, .. } = pair
+  if left.children.start == left.children.end and right.children.start == right.children.end {
+    return
+  }
+
+  if left.part == 0
+      and right.part == 0
+      and ours.identity(left.id) is some(a)
+      and theirs.identity(right.id) is some(b)
+      and identity.is_same(a, b) {
+    return
+  }
+
+  if @joined.union(@number(true, left), @number(false, right)) { @pairs.push(pair) }
+}
+
+fn Walk.number(edit self, is_left: Bool, spot: Spot) -> u32 {
+  @numbers.get_or_insert((is_left, spot.id, spot.part), u32(@numbers.size))
+}
+
+// The path to the child with this name, of the pair at position `parent`.
+fn Walk.path_to(self, parent: u32, name: Str) -> List<Step> {
+  var path: List<Step> = [step_into(@pairs[parent].left.shape.kind, name)], at = parent
+  while at != 0 {
+    pair = @pairs[at]
+    path.push(step_into(@pairs[pair.parent].left.shape.kind, pair.name))
+    at = pair.parent
+  }
+
+  path.reverse()
+  path
+}
+
+fn step_into(kind: Kind, name: Str) -> Step {
+  match kind {
+    :record | :choice => :field(name)
+    :list | :array => :item
+    :optional => :content
+    :boolean | :unsigned | :signed | :float | :text | :chars => panic("a scalar has no children")
+  }
+}
+
+// The children of a part that are still to be compared, in the order of their names.
+type Fields { id: Id, body: read Body, rest: Span }
+
+fn Fields.of(all: Definitions, spot: Spot) -> Fields fails Unresolved {
+  Fields { id: spot.id, body: all.body(spot.id), rest: spot.children }
+}
+
+fn Fields.name(self) -> Str? {
+  if @rest.start < @rest.end { @body.name(@rest.start) } else { none }
+}
+
+fn Fields.take_named(edit self, name: Str, edit side: Side) -> Spot? fails Unresolved {
+  if @name() != name { return none }
+  @rest.start += 1
+  side.spot(@id, @rest.start - 1)
+}
+
+fn first_name(ours: Str?, theirs: Str?) -> Str? {
+  if ours is some(a) and theirs is some(b) and b < a { b } else { ours else theirs }
+}
+
+fn Side.spot(edit self, id: Id, part: u32) -> Spot fails Unresolved {
+  match @all.body(id).parts[part].form {
+    :scalar(shape) => Spot { id, part, shape, children: Span { start: 0, end: 0 } }
+    :compound(shape, children) => Spot { id, part, shape, children }
+    :reference(mention) => @spot(@meaning(@all.entries[id].uses[mention].target), 0)
+  }
+}
+
+// Follows aliases to a definition that isn't one.
+fn Side.meaning(edit self, start: Id) -> Id fails Unresolved {
+  var passed = Set<Id>(), id = start
+  while @all.body(id).parts[0].form is :reference(mention) {
+    if not passed.add(id) { fail :alias_loop(@all.entries[id].name) }
+    id = @meanings.get(id) else @all.entries[id].uses[mention].target
+  }
+
+  for alias in passed { @meanings[alias] = id }
+  id
+}
