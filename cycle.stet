@@ -2,7 +2,8 @@
 // order.
 import graph { Graph }
 import sha256
-import ./order { Arrival, Arrivals, Digest }
+import ./minima { Minima }
+import ./order { Digest, Ranking }
 
 // A member's outline covers all of it but the links that stay inside the cycle, which are in
 // `links`. `height` is greater than that of any cycle that a member links to directly.
@@ -11,7 +12,7 @@ pub type Cycle {
   pub readonly height: u32,
   outlines: List<Digest>,
   links: Graph,
-  arrivals: Arrivals,
+  depths: Minima,  // These say how many links away each member first differs from the one before.
 }
 
 // `members` says which member each of the given parts became.
@@ -22,14 +23,11 @@ const cycle_tag: u8 = '%'
 pub fn merge(outlines: [Digest], links: Graph, height: u32) -> Merged {
   require outlines.size == links.node_count
 
-  members = order.standard_ranks(outlines, links)
+  Ranking { ranks: members, depths } = order.rank(outlines, links)
 
   // Any one of the parts that became a member can stand for it.
-  var examples = List<u32>()
-  for part, member in members {
-    examples.grow_to(member + 1, 0)
-    examples[member] = u32(part)
-  }
+  var examples = List.filled(depths.size, u32(0))
+  for part, member in members { examples[member] = u32(part) }
 
   var merged_links = Graph.new(), bytes: List<u8> = [cycle_tag]
   for part in examples {
@@ -47,129 +45,139 @@ pub fn merge(outlines: [Digest], links: Graph, height: u32) -> Merged {
     digest: sha256.sha256(bytes),
     height,
     outlines: examples.map(part => outlines[part]),
-    arrivals: Arrivals.of(merged_links),
     links: merged_links,
+    depths: Minima.of(depths),
   }
 
   Merged { cycle, members }
 }
 
 // Unrolling a cycle makes parts that link into it, and equal its members without being among them.
-// The rest of this file finds the members that such parts equal. Their outlines have to count a
-// link into this cycle as one that stays inside, as the members' own outlines do.
+// The rest of this file finds the members that such parts equal, by binary search in the standard
+// order. Their outlines have to count a link into this cycle as one that stays inside.
 
 // Returns the member that has this outline and links to just these members.
 pub fn Cycle.find_part(self, outline: Digest, targets: [u32]) -> u32? {
-  rarest = try targets.min_by(target => @candidates(outline, target).size)
-  for link in @candidates(outline, rarest) {
-    if targets[link.slot] == rarest and @links.successors(link.source) == targets {
-      return link.source
-    }
-  }
+  @search(member => {
+    if outline_contrast(outline, @outlines[member]) is some(found) { return found }
 
-  none
+    var first: Contrast? = none
+    for slot, expected in @links.successors(member) {
+      keep_first(edit first, @member_contrast(targets[slot], expected))
+    }
+
+    first
+  })
 }
 
 // Returns the member that each part equals, for parts that all reach one another. Either all of
-// them equal members or none does. A link to `outlines.size + m` leads to member m, and there must
-// be one.
+// them equal members or none does. A link to `outlines.size + m` leads to member m.
 pub fn Cycle.find_loop(self, outlines: [Digest], links: Graph) -> List<u32>? {
-  anchor = @rarest_link(outlines, links)
-  slot = anchor.slot
-  target = links.successors(anchor.source)[slot] - u32(outlines.size)
+  var walk = Walk { visits: List.filled(outlines.size, none) }
+  _ = try @search(member => walk.contrast(self, outlines, links, member))
+  List.filled_by(outlines.size, part => walk.visit(part).twin)
+}
 
-  // A wrong guess usually fails at once. But each could take as long as the loop is, so once they
-  // have cost about as much as ranking everything together would, that's done instead.
-  budget = ranking_cost * (links.targets.size + @links.targets.size)
-  var guess = Guess { members: List.filled(outlines.size, none) }
-  for link in @candidates(outlines[anchor.source], target) {
-    if link.slot != slot { continue }
-    if guess.steps > budget { return @find_by_ranking(outlines, links) }
-    if guess.holds(self, outlines, links, anchor.source, link.source) {
-      return guess.members.map(member => member else panic("a loop's parts all reach one another"))
-    }
+// Says how many links away one part first differs from another, and whether it's the lesser there.
+data Contrast { depth: Int, is_before: Bool }
+
+fn Cycle.search(self, contrast_with: fn(u32) -> Contrast?) -> u32? {
+  var low: u32 = 0, high = u32(@outlines.size)
+  while low < high {
+    middle = low + (high - low) / 2
+    contrast = contrast_with(middle) else return middle
+    if contrast.is_before { high = middle } else { low = middle + 1 }
   }
 
   none
 }
 
-// About how many steps of a guess take as long as ranking does for one link.
-const ranking_cost = 8
-
-// The links to `target` from members that have this outline. Members are sorted by outline first.
-fn Cycle.candidates(self, outline: Digest, target: u32) -> [Arrival] {
-  from self
-
-  all = @arrivals.at(target)
-  rest = all[all.partition_point(link => @outlines[link.source].less(outline))..]
-  rest[..rest.partition_point(link => @outlines[link.source] == outline)]
+fn outline_contrast(first: Digest, second: Digest) -> Contrast? {
+  if first == second { none } else { Contrast { depth: 0, is_before: first.less(second) } }
 }
 
-// Of the links from a loop into this cycle, returns the one that leaves the fewest guesses.
-fn Cycle.rarest_link(self, outlines: [Digest], links: Graph) -> Arrival {
-  var rarest: Arrival? = none, fewest = 0
-  for source, outline in outlines {
-    for slot, target in links.successors(source) {
-      if target < outlines.size { continue }
-      count = @candidates(outline, target - u32(outlines.size)).size
-      if rarest is none or count < fewest {
-        rarest = Arrival { source: u32(source), slot: u32(slot) }
-        fewest = count
-      }
-    }
-  }
-
-  rarest else panic("the loop has a link into the cycle")
+fn Cycle.member_contrast(self, first: u32, second: u32) -> Contrast? {
+  if first == second { return none }
+  depth = @depths.least(min(first, second) + 1, max(first, second) + 1)
+  Contrast { depth, is_before: first < second }
 }
 
-// Which member each part would have to equal. `reached` lists the parts that have one.
-type Guess { members: List<u32?>, reached: List<u32> = [], steps: Int = 0 }
+// Given the contrast behind each of a part's links in turn, keeps the one that a breadth-first walk
+// from the part would meet first.
+fn keep_first(edit first: Contrast?, behind_link: Contrast?) {
+  found = behind_link else return
+  if first is some(earlier) and earlier.depth <= found.depth + 1 { return }
+  first = Contrast { ..found, depth: found.depth + 1 }
+}
 
-// Supposes that `start` equals `member`, and follows the links of both to see if that holds up.
-fn Guess.holds(
+// A walk from a loop's part 0 beside one from a member, which visits each part at most once.
+type Walk { visits: List<Visit?>, reached: List<u32> = [] }
+
+// `twin` is where the member's walk was when this part was reached, and `link` is the number of the
+// link that led to it.
+data Visit { twin: u32, link: u32?, contrast: Contrast? = none }
+
+fn Walk.visit(self, part: Int) -> edit Visit {
+  @visits[part] else panic("the walk has reached this part")
+}
+
+// When the walk comes back to a part, that part's first twin stands in for it. If the two aren't
+// equal, the difference between them has been met by an earlier path, so it wins anyway.
+fn Walk.contrast(
   edit self,
   cycle: Cycle,
   outlines: [Digest],
   links: Graph,
-  start: u32,
   member: u32,
-) -> Bool {
-  while @reached.pop() is some(part) { @members[part] = none }
-  @members[start] = member
-  @reached.push(start)
+) -> Contrast? {
+  @pair_up(cycle, outlines, links, member)
+  for at in reverse 0..@reached.size {
+    part = @reached[at]
+    if @visit(part).contrast is not none { continue }
+
+    var first: Contrast? = none
+    for slot, expected in cycle.links.successors(@visit(part).twin) {
+      link = links.first_edge(part) + slot
+      target = links.targets[link]
+      keep_first(
+        edit first,
+        if target >= outlines.size {
+          cycle.member_contrast(target - u32(outlines.size), expected)
+        } else if @visit(target).link == u32(link) {
+          @visit(target).contrast
+        } else {
+          cycle.member_contrast(@visit(target).twin, expected)
+        },
+      )
+    }
+
+    @visit(part).contrast = first
+  }
+
+  @visit(0).contrast
+}
+
+// Gives parts their twins breadth first, and goes no further from one whose twin's outline differs.
+fn Walk.pair_up(edit self, cycle: Cycle, outlines: [Digest], links: Graph, member: u32) {
+  while @reached.pop() is some(part) { @visits[part] = none }
+  @visits[0] = Visit { twin: member, link: none }
+  @reached.push(0)
 
   var done = 0
   while done < @reached.size {
     part = @reached[done]
     done += 1
-    twin = @members[part] else panic("a part is given a member when it's reached")
-    if outlines[part] != cycle.outlines[twin] { return false }
+    twin = @visit(part).twin
+    @visit(part).contrast = outline_contrast(outlines[part], cycle.outlines[twin])
+    if @visit(part).contrast is not none { continue }
 
-    for slot, target in links.successors(part) {
-      @steps += 1
-      expected = cycle.links.successors(twin)[slot]
-      if target >= outlines.size {
-        if Int(target) - outlines.size != expected { return false }
-      } else if @members[target] is some(chosen) {
-        if chosen != expected { return false }
-      } else {
-        @members[target] = expected
+    for slot, expected in cycle.links.successors(twin) {
+      link = links.first_edge(part) + slot
+      target = links.targets[link]
+      if target < outlines.size and @visits[target] is none {
+        @visits[target] = Visit { twin: expected, link: u32(link) }
         @reached.push(target)
       }
     }
   }
-
-  true
-}
-
-fn Cycle.find_by_ranking(self, outlines: [Digest], links: Graph) -> List<u32>? {
-  var both = copy links
-  for member in 0..@outlines.size {
-    for target in @links.successors(member) { both.add(outlines.size + target) }
-    both.end_node()
-  }
-
-  // If the loop adds no rank, the members keep their own numbers as ranks.
-  ranks = order.standard_ranks(outlines + @outlines, both)
-  if ranks.all(rank => rank < @outlines.size) { copy ranks[..outlines.size] } else { none }
 }

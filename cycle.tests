@@ -50,7 +50,7 @@ fn wheel(size: Int, hub: Int) -> List<List<Int>> {
   List.filled_by(size, part => [(part + 1) % size, hub])
 }
 
-test "guessing and ranking find the same members" (seed: u64) {
+test "a wheel that goes round twice is found, unless it was changed" (seed: u64) {
   var rng = random.new(seed)
   labels = List.filled_by(1 + rng.below(6), _ => if rng.chance(0.7) { "a" } else { "b" }).join("")
   Merged { cycle, members } = merged(labels, wheel(labels.size, 0))
@@ -63,7 +63,6 @@ test "guessing and ranking find the same members" (seed: u64) {
 
   expected = if outlines == outlines_of(labels.repeat(2)) { some(members + members) } else { none }
   expect cycle.find_loop(outlines, links) == expected
-  expect cycle.find_by_ranking(outlines, links) == expected
 }
 
 test "a loop that nearly matches in many places doesn't try them all" {
@@ -72,4 +71,33 @@ test "a loop that nearly matches in many places doesn't try them all" {
   links = loop_links(wheel(labels.size, labels.size + members[0]))
   expect cycle.find_loop(outlines_of(labels), links) == members
   expect cycle.find_loop(outlines_of("ab".repeat(10_000) + "abb"), links) is none
+}
+
+test "every member of a tangled cycle is found again, from a part or from a loop" (seed: u64) {
+  var rng = random.new(seed)
+  size = 1 + rng.below(40)
+  labels = List.filled_by(size, _ => if rng.chance(0.9) { "a" } else { "b" }).join("")
+  targets =
+    List.filled_by(size, part => [rng.below(size), (part + 1) % size, rng.below(size)].list())
+  Merged { cycle, members } = merged(labels, targets)
+
+  outlines = outlines_of(labels)
+  for start in 0..size {
+    expect cycle.find_part(outlines[start], targets[start].map(part => members[part]))
+      == members[start]
+
+    // This is a copy that's numbered from `start`. Some of its links lead back to the original.
+    parts = List.filled_by(size, at => (start + at) % size)
+    links = loop_links(parts.map(part => List.filled_by(3, slot => {
+      target = targets[part][slot]
+      if slot != 1 and rng.chance(0.3) {
+        size + members[target]
+      } else {
+        (target - start + size) % size
+      }
+    })))
+
+    expect cycle.find_loop(parts.map(part => outlines[part]), links)
+      == parts.map(part => members[part])
+  }
 }

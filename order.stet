@@ -11,14 +11,17 @@ import graph { Graph }
 
 pub type Digest = [u8; 32]
 
-// Returns each node's rank. Ranks count up from 0 with no gaps, and two nodes share one exactly
-// when no walk tells them apart. Nodes with equal outlines must have equally many links.
-pub fn standard_ranks(outlines: [Digest], links: Graph) -> List<u32> {
+// Each node has a rank. Ranks count up from 0 with no gaps, and two nodes share one exactly when no
+// walk tells them apart. `depths[r]` is how many links away ranks r - 1 and r first differ.
+pub data Ranking { ranks: List<u32>, depths: List<u32> }
+
+// Nodes with equal outlines must have equally many links.
+pub fn rank(outlines: [Digest], links: Graph) -> Ranking {
   require outlines.size == links.node_count
 
   var partition = Partition.by_outline(outlines)
   if not partition.is_discrete() { partition.refine(Arrivals.of(links)) }
-  partition.ranks()
+  partition.ranking()
 }
 
 // Each block is a run of `nodes`, and the runs are in the standard order as far as it's known.
@@ -34,8 +37,9 @@ type Partition {
 data Place { position: u32, block: u32 }
 data Run { start: u32, end: u32 }
 
-// `round` is the last one that made or split the block. `moved` is 0 except during a split.
-data Block { start: u32, end: u32, round: u32, moved: u32 = 0 }
+// `round` is the last one that made or split the block, and `depth` is the one that parted it from
+// the block before. `moved` is 0 except during a split.
+data Block { start: u32, end: u32, round: u32 = 0, depth: u32 = 0, moved: u32 = 0 }
 
 // Says that link number `slot` of a node leads into `piece`, which is a part of a split block. If
 // that piece is after the largest one, the node belongs after the others in its own block.
@@ -46,7 +50,7 @@ fn Partition.by_outline(outlines: [Digest]) -> Partition {
   var places = List.filled(nodes.size, Place { position: 0, block: 0 })
   for position, node in nodes {
     if position == 0 or outlines[node] != outlines[nodes[position - 1]] {
-      blocks.push(Block { start: u32(position), end: u32(position), round: 0 })
+      blocks.push(Block { start: u32(position), end: u32(position) })
     }
 
     blocks[blocks.size - 1].end += 1
@@ -148,29 +152,30 @@ fn Partition.split_off(edit self, marks: [Mark], is_after: Bool) {
     block.round = @round
 
     start = if is_after { block.end - moved } else { block.start }
+    depth = if is_after { @round } else { replace(edit block.depth, @round) }
     if is_after { block.end -= moved } else { block.start += moved }
     for node in @nodes[start..start + moved] { @places[node].block = u32(@blocks.size) }
-    @blocks.push(Block { start, end: start + moved, round: @round })
+    @blocks.push(Block { start, end: start + moved, round: @round, depth })
   }
 }
 
-fn Partition.ranks(self) -> List<u32> {
-  var ranks = List.filled(@nodes.size, u32(0)), rank: u32 = 0, start: u32 = 0
+fn Partition.ranking(self) -> Ranking {
+  var ranks = List.filled(@nodes.size, u32(0)), depths = List<u32>(), start: u32 = 0
   while start < @nodes.size {
-    end = @block_at(start).end
-    for node in @nodes[start..end] { ranks[node] = rank }
-    rank += 1
-    start = end
+    block = @block_at(start)
+    for node in @nodes[start..block.end] { ranks[node] = u32(depths.size) }
+    depths.push(block.depth)
+    start = block.end
   }
 
-  ranks
+  Ranking { ranks, depths }
 }
 
 // The links of a graph, filed by where they lead.
-pub type Arrivals { starts: List<u32>, links: List<Arrival> }
-pub data Arrival { source: u32, slot: u32 }
+type Arrivals { starts: List<u32>, links: List<Arrival> }
+data Arrival { source: u32, slot: u32 }
 
-pub fn Arrivals.of(links: Graph) -> Arrivals {
+fn Arrivals.of(links: Graph) -> Arrivals {
   var starts = List.filled(links.node_count + 1, u32(0))
   for target in links.targets { starts[target] += 1 }
   for node in 1..starts.size { starts[node] += starts[node - 1] }
@@ -186,5 +191,4 @@ pub fn Arrivals.of(links: Graph) -> Arrivals {
   Arrivals { starts, links: filed }
 }
 
-// The links that lead to a node, in the order of their sources.
-pub fn Arrivals.at(self, node: Int) -> [Arrival] { @links[@starts[node]..@starts[node + 1]] }
+fn Arrivals.at(self, node: Int) -> [Arrival] { @links[@starts[node]..@starts[node + 1]] }

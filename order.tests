@@ -1,14 +1,20 @@
 import random
 
+data Contrast { is_before: Bool, depth: u32 }
+
 // The standard order as it's defined, by a walk over every pair. It's none if nothing differs.
-fn is_before(outlines: [Digest], links: Graph, first: Int, second: Int) -> Bool? {
-  var queue: List<(Int, Int)> = [(first, second)], at = 0
+fn contrast(outlines: [Digest], links: Graph, first: Int, second: Int) -> Contrast? {
+  var queue: List<(Int, Int, u32)> = [(first, second, 0)], tried = Set<(Int, Int)>(), at = 0
   while at < queue.size {
-    (a, b) = queue[at]
+    (a, b, depth) = queue[at]
     at += 1
-    if outlines[a] != outlines[b] { return outlines[a].less(outlines[b]) }
+    if outlines[a] != outlines[b] {
+      return Contrast { is_before: outlines[a].less(outlines[b]), depth }
+    }
+
+    if not tried.add((a, b)) { continue }
     for slot, target in links.successors(a) {
-      queue.push_unique((Int(target), Int(links.successors(b)[slot])))
+      queue.push((Int(target), Int(links.successors(b)[slot]), depth + 1))
     }
   }
 
@@ -25,7 +31,7 @@ fn outline_of(label: Int) -> Digest {
 
 fn ring(labels: [Int]) -> List<u32> {
   links = Graph.filled_by(labels.size, (edit links, node) => links.add((node + 1) % labels.size))
-  standard_ranks(labels.map(label => outline_of(label)), links)
+  rank(labels.map(label => outline_of(label)), links).ranks
 }
 
 expect ring([]) == []
@@ -46,12 +52,13 @@ test "ranks follow the first difference that a breadth-first walk meets" (seed: 
       for _ in 0..degrees[labels[node]] { links.add(rng.below(size)) }
     })
 
-    ranks = standard_ranks(outlines, links)
-    expect ranks.all(rank => rank == 0 or ranks.has(rank - 1))
+    Ranking { ranks, depths } = rank(outlines, links)
+    expect ranks.all(each => each == 0 or ranks.has(each - 1))
     for a in 0..size {
       for b in 0..a {
-        expected = if ranks[a] == ranks[b] { none } else { some(ranks[a] < ranks[b]) }
-        expect is_before(outlines, links, a, b) == expected
+        between = depths[min(ranks[a], ranks[b]) + 1..max(ranks[a], ranks[b]) + 1]
+        expected = between.min().map(depth => Contrast { is_before: ranks[a] < ranks[b], depth })
+        expect contrast(outlines, links, a, b) == expected
       }
     }
   }
