@@ -59,14 +59,20 @@ pub fn merge(outlines: [Digest], links: Graph, height: u32) -> Merged {
 // Returns the member that has this outline and links to just these members.
 pub fn Cycle.find_part(self, outline: Digest, targets: [u32]) -> u32? {
   @search(member => {
-    if outline_contrast(outline, @outlines[member]) is some(found) { return found }
+    if outline_contrast(outline, @outlines[member]) is some(found) { return found.is_before }
+
+    // Lists and optionals have one link, and so are spared looking up which differs soonest.
+    if targets is [target] {
+      expected = @links.successors(member)[0]
+      return if target == expected { none } else { target < expected }
+    }
 
     var first: Contrast? = none
     for slot, expected in @links.successors(member) {
       keep_first(edit first, @member_contrast(targets[slot], expected))
     }
 
-    first
+    first?.is_before
   })
 }
 
@@ -74,19 +80,20 @@ pub fn Cycle.find_part(self, outline: Digest, targets: [u32]) -> u32? {
 // them equal members or none does. A link to `outlines.size + m` leads to member m.
 pub fn Cycle.find_loop(self, outlines: [Digest], links: Graph) -> List<u32>? {
   var walk = Walk { visits: List.filled(outlines.size, none) }
-  _ = try @search(member => walk.contrast(self, outlines, links, member))
+  _ = try @search(member => walk.contrast(self, outlines, links, member)?.is_before)
   List.filled_by(outlines.size, part => walk.visit(part).twin)
 }
 
 // Says how many links away one part first differs from another, and whether it's the lesser there.
 data Contrast { depth: Int, is_before: Bool }
 
-fn Cycle.search(self, contrast_with: fn(u32) -> Contrast?) -> u32? {
+// `is_before` says which side of a member to look on, and is none for the one that's sought.
+fn Cycle.search(self, is_before: fn(u32) -> Bool?) -> u32? {
   var low: u32 = 0, high = u32(@outlines.size)
   while low < high {
     middle = low + (high - low) / 2
-    contrast = contrast_with(middle) else return middle
-    if contrast.is_before { high = middle } else { low = middle + 1 }
+    is_lower = is_before(middle) else return middle
+    if is_lower { high = middle } else { low = middle + 1 }
   }
 
   none
