@@ -153,11 +153,16 @@ fn first_name(ours: Str?, theirs: Str?) -> Str? {
   if ours is some(a) and theirs is some(b) and b < a { b } else { ours else theirs }
 }
 
-fn Side.spot(edit self, id: Id, part: u32) -> Spot fails Unresolved {
+fn Side.spot(edit self, start: Id, child: u32) -> Spot fails Unresolved {
+  var id = start, part = child
+  if @all.body(id).parts[part].form is :reference(mention) {
+    (id, part) = (@meaning(@all.entries[id].uses[mention].target), 0)
+  }
+
   match @all.body(id).parts[part].form {
     :scalar(shape) => Spot { id, part, shape, children: Span { start: 0, end: 0 } }
     :compound(shape, children) => Spot { id, part, shape, children }
-    :reference(mention) => @spot(@meaning(@all.entries[id].uses[mention].target), 0)
+    :reference(_) => panic("a name's meaning isn't an alias")
   }
 }
 
