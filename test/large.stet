@@ -1,0 +1,149 @@
+// Checks and times large schemas of awkward shapes. Each would take minutes, or overflow the stack,
+// if a step were quadratic or recursive. An argument sets the number of types.
+import random
+import typeprint { Field, Schema, Type }
+
+data WrongAnswer { about: Text }
+
+fn check(is_right: Bool, about: Str) {
+  if not is_right { fail WrongAnswer { about } }
+}
+
+fn timed<E>(label: Str, work: fn() fails E) fails E {
+  start = Clock.monotonic()
+  work()
+  Console.print("{label.pad_end(56)}{Clock.monotonic() - start}")
+}
+
+fn fare(number: Int, next: Int, other: Int) -> Type {
+  :record([
+    ("amount", :unsigned(32)),
+    ("currency", :chars(3)),
+    ("note {number % 1000}", :text),
+    ("rules", :list(:named("Fare {next}"))),
+    ("combines with", :optional(:named("Fare {other}"))),
+  ])
+}
+
+fn one_tangle(size: Int) {
+  var rng = random.new(1), schema = Schema.new()
+  timed("define records of five fields", () => {
+    for at in 0..size {
+      schema.define("Fare {at}", fare(at, (at + 1) % size, rng.below(size)))
+    }
+  })
+
+  timed(
+    "fingerprint them, all on one cycle",
+    () => check(schema.fingerprints().size == size, "a tangle"),
+  )
+  timed("as many edits to a type outside it, each fingerprinted", () => {
+    for at in 0..size {
+      schema.define("Ticket", fare(at, at, 0))
+      _ = schema.fingerprint("Ticket")
+    }
+  })
+
+  check(schema.hashed_count() == 2 * size, "what an edit rehashes")
+}
+
+fn no_cycle(size: Int) {
+  var rng = random.new(2), schema = Schema.new()
+  schema.define("Fare 0", :text)
+  for at in 1..size { schema.define("Fare {at}", fare(at, at - 1, rng.below(at))) }
+  timed("fingerprint such records in one deep chain", () => {
+    _ = schema.fingerprint("Fare {size - 1}")
+  })
+
+  check(schema.hashed_count() == size, "a chain")
+}
+
+fn small_cycles(size: Int) {
+  var schema = Schema.new()
+  for at in 0..size { schema.define("Fare {at}", fare(at, at, at - at % 2)) }
+  timed("fingerprint such records, each a cycle of its own", () => {
+    check(Set.of(schema.fingerprints().values()).size == min(size, 1000), "small cycles")
+  })
+}
+
+// Every type of a ring looks alike but the last, so it takes a walk round it to tell them apart.
+fn define_ring(edit schema: Schema, name: Str, size: Int, period: Int) {
+  for at in 0..size {
+    next: Type = :named("{name} {(at + 1) % size}")
+    schema.define("{name} {at}", if (at + 1) % period == 0 { :optional(next) } else { :list(next) })
+  }
+}
+
+fn rings(size: Int) {
+  var schema = Schema.new()
+  half = size / 2
+  define_ring(edit schema, "Once", half, half)
+  define_ring(edit schema, "Twice", 2 * half, half)
+  timed("fingerprint a ring, and the same ring unrolled", () => {
+    check(schema.fingerprint("Once 0") == schema.fingerprint("Twice 0"), "an unrolled ring")
+  })
+
+  timed("find a difference halfway round", () => {
+    check(schema.difference("Once 0", schema, "Once 1")?.path.size == half - 2, "a long path")
+  })
+
+  define_ring(edit schema, "Even", size, Int.max_value())
+  define_ring(edit schema, "Odd", size + 1, Int.max_value())
+  timed("compare two rings whose sizes share no factor", () => {
+    check(schema.difference("Even 0", schema, "Odd 0") is none, "equal rings")
+  })
+}
+
+fn aliases(size: Int) {
+  var schema = Schema.new()
+  for at in 0..size { schema.define("Alias {at}", :named("Alias {at + 1}")) }
+  schema.define(
+    "Alias {size}",
+    :record(List<Field>.filled_by(size, at => ("{at}", :named("Alias {at}")))),
+  )
+  schema.define("Plain", :record(List<Field>.filled_by(size, at => ("{at}", :named("Plain")))))
+  timed("compare and fingerprint a wide record of long aliases", () => {
+    check(schema.difference("Alias 0", schema, "Plain") is none, "aliases")
+    check(schema.fingerprint("Alias 0") == schema.fingerprint("Plain"), "aliases")
+  })
+}
+
+fn nesting(size: Int) {
+  var schema = Schema.new(), nested: Type = :named("Nested")
+  for _ in 0..size { nested = :list(take nested) }
+  schema.define("Plain", :list(:named("Plain")))
+  timed("define, compare and fingerprint lists nested that deep", () => {
+    schema.define("Nested", nested)
+    check(schema.difference("Nested", schema, "Plain") is none, "nesting")
+    check(schema.fingerprint("Nested") == schema.fingerprint("Plain"), "nesting")
+  })
+}
+
+// Each loop links into a large cycle, at a member that many others like it link to as well.
+fn loops_on_a_hub(size: Int) {
+  var schema = Schema.new()
+  half = size / 2
+  for at in 0..half {
+    next: Type = :named("Spoke {(at + 1) % half}")
+    schema.define("Spoke {at}", :record([("hub", :named("Hub")), ("next", next)]))
+    schema.define("Loop {at}", :record([("hub", :named("Hub")), ("next", :named("Loop {at}"))]))
+  }
+
+  schema.define("Spoke 0", :list(:named("Spoke 1")))
+  schema.define("Hub", :optional(:named("Spoke 0")))
+  timed("fingerprint small loops that look like a large cycle", () => {
+    all = schema.fingerprints()
+    check(all["Loop 0"] == all["Loop 1"] and all["Loop 0"] != all["Spoke 1"], "loops on a hub")
+  })
+}
+
+fn main() {
+  size = Env.args().first()?.to_int() else 100_000
+  one_tangle(size)
+  no_cycle(size)
+  small_cycles(size)
+  rings(size)
+  aliases(size)
+  nesting(size)
+  loops_on_a_hub(size)
+}
