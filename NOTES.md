@@ -19,3 +19,16 @@
 5. A reported path really separates the two types, and no shorter one does. There's no path only if
    they have the same structure.
 6. A fingerprint is the same on every machine and in every release.
+
+## Other rules
+- Field names and type names are compared byte for byte, with no folding of case or Unicode. Any
+  text is a name, even an empty one, so read a Difference's `path` and not its text if names may
+  contain `.`, `[]` or `?`.
+- Any width from 0 to 2^32 - 1 is accepted. A record may contain itself with no list or optional on
+  the way, though no finite message fits it.
+- An undefined name or an alias loop is only an error for the types that reach it, and only when
+  they're asked about. `difference` reports one only if it meets it before a difference.
+- A field that only one side has is a difference at that field, and not at its record.
+- Of equally short paths, the one whose field names come first by their bytes is reported.
+- Defining a type again as it was isn't an edit, and rehashes nothing.
+- `fingerprints()` lists the types in no particular order.
