@@ -23,15 +23,17 @@ pub data Entry {
 }
 
 // The two ends of a reference know each other's positions, so that it can be unlinked without a
-// search. Only current definitions are listed as dependents, so an edit never visits a stale one.
+// search. Only settled definitions are listed as dependents, so an edit never visits a stale one.
 pub data Use { target: Id, position: u32 = 0 }
 pub data Dependent { user: Id, mention: u32 }
 
-// Whatever a current definition refers to is current too.
+// A definition that's current or broken is settled, and stays so until an edit that it reaches.
+// Whatever a current one refers to is current too, but a broken one may refer to stale ones.
 pub type State =
   | stale
   | open(u32)  // It's being hashed, and is at this position on the search's stack.
   | current(Identity)
+  | broken(Id)  // It reaches this name, which is undefined or is an alias for itself.
 
 pub fn Definitions.new() -> Definitions { Definitions {} }
 
@@ -45,6 +47,12 @@ pub fn Definitions.body(self, id: Id) -> read Body fails Unresolved {
 
 pub fn Definitions.identity(self, id: Id) -> read Identity? {
   if @entries[id].state is :current(identity) { identity } else { none }
+}
+
+// Says what's wrong with the name that a broken definition reaches.
+pub fn Definitions.problem(self, culprit: Id) -> Unresolved {
+  entry = @entries[culprit]
+  if entry.body is none { :undefined(entry.name) } else { :alias_loop(entry.name) }
 }
 
 pub fn Definitions.define(edit self, name: Str, take flat: Flattened) {
@@ -103,10 +111,11 @@ fn Definitions.vacate_if_unused(edit self, id: Id) {
   @vacant.push(id)
 }
 
-// Makes a definition stale, along with the current ones that reach it and no others.
+// Makes a definition stale, along with the settled ones that depend on it and no others. One that's
+// stale already may still have broken dependents.
 fn Definitions.invalidate(edit self, start: Id) {
-  if @entries[start].state is :stale { return }
-  @make_stale(start)
+  if @entries[start].state is not :stale { @make_stale(start) }
+  if @entries[start].dependents.is_empty() { return }
 
   var waiting: List<Id> = [start]
   while waiting.pop() is some(id) {
@@ -130,10 +139,8 @@ fn Definitions.make_stale(edit self, id: Id) {
 
 pub fn Definitions.open(edit self, id: Id, position: u32) { @entries[id].state = :open(position) }
 
-pub fn Definitions.abandon(edit self, id: Id) { @entries[id].state = :stale }
-
-pub fn Definitions.finish(edit self, id: Id, take identity: Identity) {
-  @entries[id].state = :current(identity)
+pub fn Definitions.settle(edit self, id: Id, take state: State) {
+  @entries[id].state = state
   for mention in 0..@entries[id].uses.size {
     target = @entries[id].uses[mention].target
     @entries[id].uses[mention].position = u32(@entries[target].dependents.size)

@@ -100,6 +100,24 @@ test "a broken name only stops the types that reach it" {
   expect schema.fingerprints()["Leg"] == schema.fingerprint("Trip")
 }
 
+test "a type that was found broken is looked at again after an edit on the way" {
+  var schema = schema_of([
+    ("Trip", pair(:named("Leg"), :named("Price"))),
+    ("Leg", :list(:named("Airport"))),
+    ("Price", :named("Cents")),
+  ])
+
+  expect schema.fingerprint("Trip") fails :undefined("Airport")
+  schema.define("Airport", :named("Airport"))
+  expect schema.fingerprint("Trip") fails :alias_loop("Airport")
+  expect schema.remove("Airport")
+  expect schema.fingerprint("Trip") fails :undefined("Airport")
+  schema.define("Leg", :text)
+  expect schema.fingerprint("Trip") fails :undefined("Cents")
+  schema.define("Cents", :boolean)
+  expect schema.fingerprint("Trip") == print_of(pair(:text, :boolean))
+}
+
 test "an edit rehashes only the types that reach it, when they're asked for" {
   var schema = fares()
   schema.define("Airport", :chars(3))

@@ -1,7 +1,8 @@
 // Checks and times large schemas of awkward shapes. Each would take minutes, or overflow the stack,
-// if a step were quadratic or recursive. An argument sets the number of types.
+// if a step were quadratic or recursive, and one that's far too slow fails. An argument sets the
+// number of types.
 import random
-import typeprint { Field, Schema, Type }
+import typeprint { Field, Schema, Type, Unresolved }
 
 data WrongAnswer { about: Text }
 
@@ -9,10 +10,19 @@ fn check(is_right: Bool, about: Str) {
   if not is_right { fail WrongAnswer { about } }
 }
 
-fn timed<E>(label: Str, work: fn() fails E) fails E {
+data TooSlow { about: Text }
+
+fn type_count() -> Int { Env.args().first()?.to_int() else 100_000 }
+
+// The slowest step takes about 14 µs for each type, so this leaves room for a slow machine.
+const limit_per_type: Duration = 300us
+
+fn timed<E>(label: Str, work: fn() fails E) fails E | TooSlow {
   start = Clock.monotonic()
   work()
-  Console.print("{label.pad_end(56)}{Clock.monotonic() - start}")
+  elapsed = Clock.monotonic() - start
+  Console.print("{label.pad_end(56)}{elapsed}")
+  if elapsed > 1s + limit_per_type * type_count() { fail TooSlow { about: label } }
 }
 
 fn fare(number: Int, next: Int, other: Int) -> Type {
@@ -137,8 +147,49 @@ fn loops_on_a_hub(size: Int) {
   })
 }
 
+// Says why a type has no fingerprint.
+fn problem_of(edit schema: Schema, name: Str) -> Unresolved? {
+  _ = schema.fingerprint(name) catch problem { return problem }
+  none
+}
+
+// `fingerprints()` fails as a whole, so a caller who wants the rest has to ask for each in turn.
+fn broken_names(size: Int) {
+  var schema = Schema.new()
+  for at in 0..size { schema.define("Fare {at}", fare(at, at + 1, max(at - 1, 0))) }
+  last = "Fare {size}"
+  timed("ask for each type on a cycle with an undefined name", () => {
+    for at in 0..size {
+      check(problem_of(edit schema, "Fare {at}") == :undefined(last), "an undefined name")
+    }
+  })
+
+  schema.define(last, :named(last))
+  timed("the same with an alias loop, between other edits", () => {
+    for at in 0..size {
+      schema.define("Ticket", fare(at, at, 0))
+      check(problem_of(edit schema, "Ticket") == :alias_loop(last), "an alias loop")
+    }
+  })
+
+  schema.define(last, :text)
+  check(schema.fingerprints().size == size + 2, "a mended cycle")
+  check(schema.hashed_count() == size + 2, "what a broken name rehashes")
+}
+
+// A loader may ask for each type as it arrives, while the next is still missing.
+fn arrivals(size: Int) {
+  var schema = Schema.new()
+  timed("ask for each type before the next is defined", () => {
+    for at in 0..size {
+      schema.define("Fare {at}", fare(at, max(at - 1, 0), at + 1))
+      check(problem_of(edit schema, "Fare {at}") == :undefined("Fare {at + 1}"), "an arrival")
+    }
+  })
+}
+
 fn main() {
-  size = Env.args().first()?.to_int() else 100_000
+  size = type_count()
   one_tangle(size)
   no_cycle(size)
   small_cycles(size)
@@ -146,4 +197,6 @@ fn main() {
   aliases(size)
   nesting(size)
   loops_on_a_hub(size)
+  broken_names(size)
+  arrivals(size)
 }
