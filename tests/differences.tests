@@ -23,7 +23,7 @@ fn expect_shortest(found: Difference?, plain: Model, first: Int, second: Int) {
 
 test "a path is the shortest that separates two types, whatever has been hashed" (seed: u64) {
   var rng = random.new(seed), plain = Model {}
-  definitions = samples.near_twins(edit rng)
+  definitions = samples.near_twins(edit rng, samples.any_spelling(edit rng))
   var ours = samples.schema_of(definitions), theirs = samples.schema_of(definitions)
   names = definitions.keys()
   for _ in 0..rng.below(4) {

@@ -1,19 +1,19 @@
 import random { Rng }
 import typeprint { Fingerprint, Schema, Type }
 import ./model { Definitions }
-import ./samples
+import ./samples { Spelling, Style }
 
 const names: List<Text> = ["A", "B", "C", "D", "E", "F"]
 
 // Returns a new definition, or none for a removal.
-fn any_edit(edit rng: Rng) -> Type? {
+fn any_edit(edit rng: Rng, spelling: Spelling) -> Type? {
   // Using only the first few names leaves some types that can't reach the others.
-  usable = names[..1 + rng.below(names.size)]
+  style = Style { names: names[..1 + rng.below(names.size)], spelling, variety: 0.2 }
   match rng.below(10) {
     0 => none
-    1 => :named(samples.pick(edit rng, usable))
-    2 => :unsigned(u32(rng.below(2)))
-    else => samples.any_compound(edit rng, usable, 0.2, 1)
+    1 => :named(samples.pick(edit rng, style.names))
+    2 => :unsigned(spelling.widths[rng.below(2)])
+    else => style.any_compound(edit rng, 1)
   }
 }
 
@@ -39,13 +39,14 @@ fn checked(edit schema: Schema, definitions: Definitions, name: Str) -> Fingerpr
 
 test "after any edits, fingerprints are right, and only what reaches an edit changes" (seed: u64) {
   var rng = random.new(seed), schema = Schema.new(), definitions = Definitions()
+  spelling = samples.any_spelling(edit rng)
 
   // These are the fingerprints that have been seen since the last edit that each type reaches.
   var untouched = Map<Text, Fingerprint>()
   for _ in 0..40 {
     edited = samples.pick(edit rng, names)
     untouched.retain((name, _) => not model.names_reached(definitions, name).has(edited))
-    if any_edit(edit rng) is some(whole) {
+    if any_edit(edit rng, spelling) is some(whole) {
       schema.define(edited, whole)
       definitions[edited] = whole
     } else {
@@ -72,7 +73,8 @@ test "after any edits, fingerprints are right, and only what reaches an edit cha
 }
 
 test "an edit rehashes each type that reaches it once" (seed: u64) {
-  var rng = random.new(seed), definitions = samples.near_twins(edit rng)
+  var rng = random.new(seed)
+  var definitions = samples.near_twins(edit rng, samples.any_spelling(edit rng))
   var schema = samples.schema_of(definitions)
   _ = schema.fingerprints()
   expect schema.hashed_count() == definitions.size

@@ -1,7 +1,7 @@
 // Random schemas. They have few kinds and names, so that many of their parts are equal or nearly
 // so.
 import random { Rng }
-import typeprint { Schema, Type }
+import typeprint { Field, Schema, Type }
 import ./model { Definitions }
 
 pub fn schema_of(definitions: Definitions) -> Schema {
@@ -12,34 +12,59 @@ pub fn schema_of(definitions: Definitions) -> Schema {
 
 pub fn pick(edit rng: Rng, names: [Text]) -> Text { names[rng.below(names.size)] }
 
-pub fn any_definitions(edit rng: Rng) -> Definitions {
-  names = List.filled_by(1 + rng.below(4), number => "T{number}")
-  variety = rng.float() * rng.float()
-  Map.of(names, name => (name, any_compound(edit rng, names, variety, 1)))
+// The few widths and field names that one sample uses. They may be of any size, and are hard to
+// tell apart, since the widths differ in one bit and the names in one place.
+pub data Spelling { widths: [u32; 2], prefix: Text = "", suffix: Text = "" }
+
+pub fn any_spelling(edit rng: Rng) -> Spelling {
+  if rng.chance(0.3) { return Spelling { widths: [0, 1] } }
+  width = u32.wrap(rng.next())
+  widths = [width, width ^ (1 << rng.below(32))]
+  Spelling { widths, prefix: any_padding(edit rng), suffix: any_padding(edit rng) }
+}
+
+fn any_padding(edit rng: Rng) -> Text {
+  pick(edit rng, ["x", "X.", " ", "\0", "*", "ß"]).repeat(rng.below(1 << rng.below(10)))
 }
 
 // `variety` is the chance that a part is anything but a record of the fields a and b.
-pub fn any_compound(edit rng: Rng, names: [Text], variety: F64, depth: Int) -> Type {
-  a = any_part(edit rng, names, variety, depth)
-  b = any_part(edit rng, names, variety, depth)
-  if not rng.chance(variety) { return :record([("a", a), ("b", b)]) }
+pub data Style { names: List<Text>, spelling: Spelling, variety: F64 }
 
-  match rng.below(7) {
+pub fn any_definitions(edit rng: Rng, spelling: Spelling) -> Definitions {
+  names = List.filled_by(1 + rng.below(4), number => "T{number}")
+  style = Style { names, spelling, variety: rng.float() * rng.float() }
+  Map.of(style.names, name => (name, style.any_compound(edit rng, 1)))
+}
+
+pub fn Style.any_compound(self, edit rng: Rng, depth: Int) -> Type {
+  a = @any_part(edit rng, depth)
+  b = @any_part(edit rng, depth)
+  if not rng.chance(@variety) { return :record(@fields([("a", a), ("b", b)])) }
+
+  match rng.below(8) {
     0 => :list(a)
     1 => :optional(a)
-    2 => :array(u32(rng.below(2)), a)
-    3 => :choice([("a", a), ("b", b)])
-    4 => :record([("b", b)])
-    5 => :record([("c", a), ("a", b)])
-    else => :record([("é", a), ("a", b), ("", any_part(edit rng, names, variety, 0))])
+    2 => :array(@spelling.widths[rng.below(2)], a)
+    3 => :choice(@fields([("a", a), ("b", b)]))
+    4 => :record(@fields([("b", b)]))
+    5 => :record(@fields([("c", a), ("a", b)]))
+    6 => if rng.chance(0.5) { :record([]) } else { :choice([]) }
+    else => :record(@fields([("é", a), ("a", b), ("", @any_part(edit rng, 0))]))
   }
 }
 
-fn any_part(edit rng: Rng, names: [Text], variety: F64, depth: Int) -> Type {
-  if depth > 0 and rng.chance(0.25) { return any_compound(edit rng, names, variety, depth - 1) }
-  if not rng.chance(variety / 2.0) { return :named(pick(edit rng, names)) }
+fn Style.fields(self, fields: [Field]) -> List<Field> {
+  fields.map(((name, inner)) => ("{@spelling.prefix}{name}{@spelling.suffix}", inner))
+}
 
-  width = u32(8 + rng.below(2))
+fn Style.any_part(self, edit rng: Rng, depth: Int) -> Type {
+  if depth > 0 and rng.chance(0.25) { return @any_compound(edit rng, depth - 1) }
+  if not rng.chance(@variety / 2.0) { return :named(pick(edit rng, @names)) }
+  @any_scalar(edit rng)
+}
+
+pub fn Style.any_scalar(self, edit rng: Rng) -> Type {
+  width = @spelling.widths[rng.below(2)]
   scalars: List<Type> = [
     :boolean,
     :text,
@@ -100,9 +125,9 @@ fn rewritten(
 }
 
 // Twins that have had one definition replaced, so that many parts differ only far away.
-pub fn near_twins(edit rng: Rng) -> Definitions {
-  var definitions = with_twins(edit rng, any_definitions(edit rng), "'")
-  names = definitions.keys()
-  definitions[pick(edit rng, names)] = any_compound(edit rng, names, 0.3, 1)
+pub fn near_twins(edit rng: Rng, spelling: Spelling) -> Definitions {
+  var definitions = with_twins(edit rng, any_definitions(edit rng, spelling), "'")
+  style = Style { names: definitions.keys(), spelling, variety: 0.3 }
+  definitions[pick(edit rng, style.names)] = style.any_compound(edit rng, 1)
   definitions
 }
