@@ -21,11 +21,7 @@ fn any_edit(edit rng: Rng, spelling: Spelling) -> Type? {
 fn checked(edit schema: Schema, definitions: Definitions, name: Str) -> Fingerprint? {
   reached = model.names_reached(definitions, name)
   found = schema.fingerprint(name) catch problem {
-    expect match problem {
-      :undefined(other) => reached.has(other) and not definitions.has(other)
-      :alias_loop(other) => reached.has(other) and model.is_alias_loop(definitions, other)
-    }
-
+    expect model.is_problem_of(definitions, name, problem)
     return none
   }
 

@@ -1,22 +1,33 @@
 // A slow and plain version of the package, written from SPEC.md and FORMAT.md. It shares no code
-// with the real one. Every name has to be defined, and none may be an alias for itself.
+// with the real one. Only a type that reaches no broken name can be given a fingerprint.
 import sha256
-import typeprint { Field, Type }
+import typeprint { Field, Step, Type, Unresolved }
 
 pub type Definitions = Map<Text, Type>
 
 // `children` is sorted by name.
 pub data Part { tag: u8, width: u32, children: List<(Text, Int)> }
-pub data Model { parts: List<Part> = [], seen: List<Type> = [] }
+pub data Model { parts: List<Part> = [], seen: List<(Type, Int)> = [] }
 
-// Adds a type's parts, and returns the number of its first. A model holds one set of definitions.
+// The tag of a name that's undefined, or is an alias for itself. Such a part equals no other.
+const broken_tag: u8 = '!'
+
+// Adds a type's parts, and returns the number of its first.
 pub fn Model.add(edit self, definitions: Definitions, whole: Type) -> Int {
-  if whole is :named(name) { return @add(definitions, definitions[name]) }
-  if @seen.find(whole) is some(number) { return number }
+  if whole is :named(name) {
+    if definitions.has(name) and not is_alias_loop(definitions, name) {
+      return @add(definitions, definitions[name])
+    }
+
+    @parts.push(Part { tag: broken_tag, width: 0, children: [] })
+    return @parts.size - 1
+  }
+
+  if @seen.first_where(each => each.0 == whole) is some((_, number)) { return number }
 
   number = @parts.size
   (tag, width, fields) = take_apart(whole)
-  @seen.push(whole)
+  @seen.push((whole, number))
   @parts.push(Part { tag, width, children: [] })
   for (name, inner) in fields.sorted_by(field => field.0[..]) {
     child = @add(definitions, inner)
@@ -24,6 +35,13 @@ pub fn Model.add(edit self, definitions: Definitions, whole: Type) -> Int {
   }
 
   number
+}
+
+// The types that are added from now on may use the same names for other things.
+pub fn Model.start_another_schema(edit self) { @seen.clear() }
+
+pub fn Model.is_broken(self, part: Int?) -> Bool {
+  part is some(at) and @parts[at].tag == broken_tag
 }
 
 fn take_apart(whole: Type) -> (u8, u32, List<Field>) {
@@ -60,27 +78,34 @@ pub fn Model.is_same(self, first: Int, second: Int) -> Bool {
   true
 }
 
-// The names along the first of the shortest paths that separate two parts, and where each side
-// ends.
-pub data Separation { names: List<Text>, left: Int?, right: Int? }
+// The first of the shortest paths that separate two parts or meet a broken name, and where each
+// side ends.
+pub data Separation { path: List<Step>, left: Int?, right: Int? }
 
 // Tries every path in turn, apart from those that come back to a pair of parts.
 pub fn Model.separation(self, first: Int, second: Int) -> Separation? {
   var waiting = Deque<Separation>(), tried = Set<(Int, Int)>()
-  waiting.push_back(Separation { names: [], left: first, right: second })
-  while waiting.pop_front() is some(path) {
-    (some(left), some(right)) = (path.left, path.right) else return path
+  waiting.push_back(Separation { path: [], left: first, right: second })
+  while waiting.pop_front() is some(next) {
+    (some(left), some(right)) = (next.left, next.right) else return next
     if @parts[left].tag != @parts[right].tag or @parts[left].width != @parts[right].width {
-      return path
+      return next
     }
 
+    if @is_broken(left) { return next }
     if not tried.add((left, right)) { continue }
 
     ours = Map.of_pairs(@parts[left].children)
     theirs = Map.of_pairs(@parts[right].children)
     for name in (ours.keys() + theirs.keys()).sorted() {
+      step: Step = match @parts[left].tag {
+        'L' | 'A' => :item
+        'O' => :content
+        else => :field(name)
+      }
+
       waiting.push_back(Separation {
-        names: path.names + [name],
+        path: next.path + [step],
         left: ours.get(name),
         right: theirs.get(name),
       })
@@ -210,4 +235,13 @@ pub fn is_alias_loop(definitions: Definitions, start: Str) -> Bool {
   }
 
   false
+}
+
+// Whether this is a true reason for a type to have no fingerprint.
+pub fn is_problem_of(definitions: Definitions, name: Str, problem: Unresolved) -> Bool {
+  reached = names_reached(definitions, name)
+  match problem {
+    :undefined(other) => reached.has(other) and not definitions.has(other)
+    :alias_loop(other) => reached.has(other) and is_alias_loop(definitions, other)
+  }
 }
