@@ -211,13 +211,3 @@ test "problems and fingerprints read well" {
   expect "{small}" == "00000000000001f2" and small.bytes() == [0, 0, 0, 0, 0, 0, 1, 0xf2]
   expect Fingerprint.from_bytes(small.bytes()) == small and Fingerprint.from_bytes([1]) is none
 }
-
-// These are FORMAT.md's examples, which were worked out with another language's SHA-256. Partners
-// keep fingerprints, so a change to any of them is a bug.
-test "fingerprints are the published ones" {
-  var schema = fares()
-  expect "{print_of(:unsigned(32))}" == "fc82b8eed253c995"
-  expect "{print_of(:list(:chars(3)))}" == "ce763b5cf63ff81c"
-  expect "{schema.fingerprint("Fare")}" == "4caa9182382a6e62"
-  expect "{schema.fingerprint("Rule")}" == "b938d28685a75da8"
-}

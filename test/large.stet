@@ -147,6 +147,17 @@ fn loops_on_a_hub(size: Int) {
   })
 }
 
+// This is FORMAT.md's last example, whose positions don't fit in 16 bits.
+fn published_ring() {
+  var schema = Schema.new()
+  size = 70_000
+  for at in 0..size {
+    schema.define("T{at}", :array(u32(at), :named("T{(at + 1) % size}")))
+  }
+
+  check("{schema.fingerprint("T38634")}" == "f82d98acc7f74ae1", "the published ring")
+}
+
 // Says why a type has no fingerprint.
 fn problem_of(edit schema: Schema, name: Str) -> Unresolved? {
   _ = schema.fingerprint(name) catch problem { return problem }
@@ -197,6 +208,7 @@ fn main() {
   aliases(size)
   nesting(size)
   loops_on_a_hub(size)
+  published_ring()
   broken_names(size)
   arrivals(size)
 }
