@@ -73,6 +73,13 @@ fn queue_fields(edit queue: List<Waiting>, fields: [Field]) -> Span {
 }
 
 pub fn Body.name(self, part: Int) -> Str {
+  claim result == @name_of(part)
+
   span = @parts[part].name
   @names[span.start..span.end]
+}
+
+pub spec fn Body.name_of(self, part: Int) -> [u8] {
+  span = @parts.get(part)?.name else return []
+  if span.start <= span.end <= @names.size { @names.bytes[span.start..span.end] } else { [] }
 }

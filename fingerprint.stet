@@ -1,9 +1,14 @@
 // The eight bytes that partners exchange.
+import sha256
+import ./format
 import ./identity { Identity, Writer }
 
 pub data Fingerprint { value: u64 }
 
 pub fn of(identity: Identity) -> Fingerprint {
+  claim result.value
+    == big_endian(sha256.sha256_of(format.mark_bytes(format.mark_of(identity)))[..8])
+
   var writer = Writer.new()
   writer.add_identity(identity)
   Fingerprint { value: writer.finish().load_be64(0) }

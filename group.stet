@@ -1,8 +1,10 @@
 // Hashes a group of definitions that all reach one another, or a lone one that's on no cycle.
 // Everything else that the group refers to has been hashed already.
 import graph { Graph }
+import sha256
 import ./body { Body, Span }
 import ./cycle { Cycle }
+import ./format { Child, Mark }
 import ./identity { Identity, Writer }
 import ./order { Digest }
 import ./types { Shape }
@@ -21,6 +23,7 @@ pub type Group {
   writer: Writer = Writer.new(),
   targets: List<u32> = [],  // These are the inside links of the last outline.
 }
+  claim @writer.bytes.is_empty()
 
 data Node { peer: u32, shape: Shape, children: Span }
 
@@ -144,10 +147,18 @@ fn Group.draw_loop(edit self, bodies: [read Body], within: Digest?) -> (List<Dig
 // Hashes a node but for its inside links, which are left in `targets`. Those are the links to other
 // nodes, and to members of the cycle `within`, which are numbered from `first_member`.
 fn Group.outline(edit self, node: Node, body: Body, within: Digest?, first_member: u32) -> Digest {
+  // It hashes the bytes that FORMAT.md describes, with the whole of each child's name.
+  claim result == sha256.sha256_of(
+    format.outline_bytes(node.shape, (old self).described(node, body, within, node.children.end))
+  )
+
   root = @roots[node.peer]
   @targets.clear()
   @writer.add_shape(node.shape)
   for child in node.children.start..node.children.end {
+    invariant @writer.bytes
+      == format.outline_bytes(node.shape, (old self).described(node, body, within, child))
+
     @writer.add_name(body.name(child))
     match @values[root + child] {
       :node(target) => {
@@ -169,4 +180,18 @@ fn Group.outline(edit self, node: Node, body: Body, within: Digest?, first_membe
 fn Group.children(self, node: Node) -> [Value] {
   root = @roots[node.peer]
   @values[root + node.children.start..root + node.children.end]
+}
+
+// The names and marks of a node's children that come before part `end`.
+spec fn Group.described(self, node: Node, body: Body, within: Digest?, end: Int) -> [Child] {
+  root = @roots.get(node.peer) else 0
+  range_list(node.children.start, end).map(part => {
+    Child { name: body.name_of(part), mark: mark_of(@values.get(root + part), within) }
+  })
+}
+
+spec fn mark_of(value: Value?, within: Digest?) -> Mark {
+  some(:known(identity)) = value else return :inside_link
+  if identity is :member(cycle, _) and within == cycle.digest { return :inside_link }
+  format.mark_of(identity)
 }
