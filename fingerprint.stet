@@ -6,12 +6,15 @@ import ./identity { Identity, Writer }
 pub data Fingerprint { value: u64 }
 
 pub fn of(identity: Identity) -> Fingerprint {
-  claim result.value
-    == big_endian(sha256.sha256_of(format.mark_bytes(format.mark_of(identity)))[..8])
+  claim is_of(result, identity)
 
   var writer = Writer.new()
   writer.add_identity(identity)
   Fingerprint { value: writer.finish().load_be64(0) }
+}
+
+pub spec fn is_of(found: Fingerprint, identity: Identity) -> Bool {
+  found.value == big_endian(sha256.sha256_of(format.mark_bytes(format.mark_of(identity)))[..8])
 }
 
 // The bytes to send. They're in the same order as the digits of the fingerprint's text.

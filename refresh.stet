@@ -4,8 +4,10 @@
 // its cost doesn't depend on the size of the schema, and it keeps its own stack, so any depth will
 // do. It stops at broken ones too, so asking about each of the types that reach a broken name
 // doesn't search them all again.
+part proofs/refresh
+
 import ./body { Body }
-import ./definitions { Definitions, Id }
+import ./definitions { Definitions, Entry, Id, State }
 import ./group { Group }
 import ./types { Unresolved }
 
@@ -22,21 +24,63 @@ data Visit { position: u32, lowest: u32, next_use: u32 = 0 }
 // The search has met a name that's undefined, or is an alias for itself.
 data Broken { culprit: Id }
 
-pub fn Refresher.new() -> Refresher { Refresher {} }
+pub fn Refresher.new() -> Refresher {
+  claim result.is_idle()
+
+  Refresher {}
+}
 
 // If it fails, the groups that it had finished stay current, and the open ones are broken, since
 // each of those reaches the place where it stopped.
 pub fn Refresher.refresh(edit self, edit all: Definitions, start: Id) fails Unresolved {
+  proved require @is_idle() and all.is_sound()
+  claim @is_idle() and all.is_sound() and all.has_same_names(old all)
+  claim @only_hashes_stale(old self, all.entries, old all.entries)
+  claim succeeds == definitions.is_current(all.entries, start)
+  claim if definitions.is_current(old all.entries, start) {
+    identical(all, old all) and identical(self, old self)
+  }
+
   @search(edit all, start) catch Broken { culprit } {
-    while @stack.pop() is some(id) { all.settle(id, :broken(culprit)) }
+    while @stack.pop() is some(id) {
+      invariant @is_under_way(old self, all, old all)
+      invariant not definitions.is_current(all.entries, start)
+
+      spec before = all.entries
+      all.settle(id, :broken(culprit))
+      proof count_follows_state(all.entries, before, id, :broken(culprit))
+    }
+
     @visits.clear()
+    proof definitions.same_graph_is_tidy(all, old all)
     fail all.problem(culprit)
   }
+
+  proof definitions.same_graph_is_tidy(all, old all)
 }
 
 fn Refresher.search(edit self, edit all: Definitions, start: Id) fails Broken {
+  proved require @is_idle() and is_stacked([], all.entries) and definitions.is_closed(all.entries)
+  claim @is_under_way(old self, all, old all)
+  claim succeeds == definitions.is_current(all.entries, start) and if succeeds { @is_idle() }
+  claim if definitions.is_current(old all.entries, start) {
+    identical(all, old all) and identical(self, old self)
+  }
+
   @follow(edit all, start)
   while edit @visits.last() is some(visit) {
+    invariant @is_under_way(old self, all, old all)
+    invariant are_in_order(@visits, @stack.size) and are_explored(@visits, @stack, all.entries)
+    invariant if @stack.is_empty() {
+      definitions.is_current(all.entries, start)
+    } else {
+      @stack[0] == start
+    }
+
+    invariant if definitions.is_current(old all.entries, start) {
+      identical(all, old all) and identical(self, old self)
+    }
+
     if all.entries[@stack[visit.position]].uses.get(visit.next_use) is some(use) {
       target = use.target
       visit.next_use += 1
@@ -56,6 +100,22 @@ fn Refresher.search(edit self, edit all: Definitions, start: Id) fails Broken {
 
 // Starts a visit to a definition, unless it has been reached already.
 fn Refresher.follow(edit self, edit all: Definitions, id: Id) fails Broken {
+  proved require is_stacked(@stack, all.entries)
+  claim is_stacked(@stack, all.entries)
+    and all.has_same_names(old all)
+    and @hashed_count == old @hashed_count
+  claim id < all.entries.size and current_count(all.entries) == current_count(old all.entries)
+  claim if succeeds and (old all.entries)[id].state is :stale {
+    definitions.sets_state(all.entries, old all.entries, id, :open(u32(old @stack.size)))
+      and @stack == old @stack + [id]
+      and @visits
+        == old @visits + [Visit { position: u32(old @stack.size), lowest: u32(old @stack.size) }]
+  } else {
+    identical(all, old all)
+      and identical(self, old self)
+      and succeeds == (all.entries[id].state is :current(_) | :open(_))
+  }
+
   match all.entries[id].state {
     :current(_) | :open(_) => return
     :broken(culprit) => fail Broken { culprit }
@@ -64,12 +124,24 @@ fn Refresher.follow(edit self, edit all: Definitions, id: Id) fails Broken {
 
   position = u32(@stack.size)
   all.open(id, position)
+  proof count_follows_state(all.entries, old all.entries, id, :open(position))
   @stack.push(id)
   @visits.push(Visit { position, lowest: position })
 }
 
 // Hashes the definitions from `base` to the top of the stack, and takes them off it.
 fn Refresher.hash_group(edit self, edit all: Definitions, base: u32) fails Broken {
+  proved require is_stacked(@stack, all.entries) and base < @stack.size
+  claim is_stacked(@stack, all.entries)
+    and all.has_same_names(old all)
+    and identical(@visits, old @visits)
+  claim @only_hashes_stale(old self, all.entries, old all.entries)
+  claim if fails { identical(all, old all) and identical(@stack, old @stack) }
+  claim if succeeds {
+    @stack == (old @stack)[..base]
+      and has_finished(all.entries, old all.entries, base, old @stack.size)
+  }
+
   @group.clear()
   for id in @stack[base..] {
     @group.add(open_body(all, id), mention => {
@@ -87,12 +159,40 @@ fn Refresher.hash_group(edit self, edit all: Definitions, base: u32) fails Broke
     @group.close_loop(bodies)
   }
 
+  // A circle of aliases is a whole group, and none of them has an identity.
+  if @group.identity(0) is none { fail Broken { culprit: @stack[base] } }
+
   for peer, id in @stack[base..] {
-    all.settle(id, :current(@group.identity(peer) else fail Broken { culprit: id }))
+    invariant definitions.is_linked(all.entries) and all.has_same_names(old all)
+    invariant has_finished(all.entries, old all.entries, base, base + peer)
+    invariant current_count(all.entries) == current_count(old all.entries) + peer
+
+    spec before = all.entries
+    all.settle(id, :current(@group.identity(peer) else panic("a group is hashed as a whole")))
+    proof count_follows_state(all.entries, before, id, all.entries[id].state)
   }
 
   @hashed_count += @stack.size - base
   @stack.truncate(base)
+}
+
+// What was up to date is left alone, and the count goes up by one for each other that's now
+// current.
+pub spec fn Refresher.only_hashes_stale(
+  self,
+  earlier: Refresher,
+  now: [Entry],
+  before: [Entry],
+) -> Bool {
+  now.size == before.size
+    and (every id in 0..before.size {
+      if before[id].state is :current(_) { identical(now[id].state, before[id].state) }
+    })
+    and @hashed_count - earlier.hashed_count == current_count(now) - current_count(before)
+}
+
+pub spec fn current_count(entries: [Entry]) -> Int {
+  entries.count(entry => entry.state is :current(_))
 }
 
 fn open_body(all: Definitions, id: Id) -> read Body {

@@ -25,6 +25,7 @@ pub type Unresolved = types.Unresolved
 
 // A set of named definitions, which remembers what it has hashed.
 pub type Schema { definitions: Definitions, refresher: Refresher }
+  claim @definitions.is_sound() and @refresher.is_idle()
 
 pub fn Schema.new() -> Schema {
   Schema { definitions: Definitions.new(), refresher: Refresher.new() }
@@ -35,13 +36,38 @@ pub fn Schema.new() -> Schema {
 // a caller can define everything again when a file changes.
 pub fn Schema.define(edit self, name: Str, definition: Type) fails DuplicateField {
   claim if fails { identical(self, old self) }
+  claim if body.has_distinct_names(definition) { succeeds }
+  claim @hashed_count() == (old self).hashed_count()
+
+  // The name now stands for this definition. Unless it did already, that counts as an edit.
+  claim if succeeds {
+    flat = body.flatten(definition)
+    @definitions.has_definition(name, flat)
+      and if (old @definitions).has_definition(name, flat) {
+        identical(self, old self)
+      } else {
+        @definitions.is_after_edit(old @definitions, name)
+      }
+  }
 
   @definitions.define(name, body.flatten(definition))
 }
 
 // Returns false if there was no such definition. The types that reach it have no fingerprint until
 // it's defined again.
-pub fn Schema.remove(edit self, name: Str) -> Bool { @definitions.remove(name) }
+pub fn Schema.remove(edit self, name: Str) -> Bool {
+  claim result == ((old @definitions).body_of(name) is not none)
+    and @definitions.body_of(name) is none
+  claim if result {
+    @definitions.is_after_edit(old @definitions, name)
+  } else {
+    identical(self, old self)
+  }
+
+  claim @hashed_count() == (old self).hashed_count()
+
+  @definitions.remove(name)
+}
 
 // How many times a definition has been hashed so far, which shows what an edit has cost.
 pub fn Schema.hashed_count(self) -> Int { @refresher.hashed_count }
@@ -49,14 +75,35 @@ pub fn Schema.hashed_count(self) -> Int { @refresher.hashed_count }
 // Hashes whatever the type reaches that isn't up to date. It fails only if this type reaches a name
 // that doesn't stand for anything, whatever state the rest of the schema is in.
 pub fn Schema.fingerprint(edit self, name: Str) -> Fingerprint fails Unresolved {
+  claim @only_hashes_stale(old self)
+  claim if succeeds { @remembers(name, result) } else { @definitions.known(name) is none }
+  claim if (old @definitions).known(name) is not none { identical(self, old self) }
+
   @fingerprint_of(@definitions.id(name))
 }
 
 // Returns the fingerprint of every definition, or fails if any of them has none.
 pub fn Schema.fingerprints(edit self) -> Map<Text, Fingerprint> fails Unresolved {
+  claim @only_hashes_stale(old self)
+  claim if succeeds {
+    every name: Text {
+      if result.get(name) is some(found) {
+        @remembers(name, found)
+      } else {
+        @definitions.body_of(name) is none
+      }
+    }
+  }
+
   var all = Map<Text, Fingerprint>()
   all.reserve(@definitions.ids.size)
   for id in 0..@definitions.entries.size {
+    invariant @only_hashes_stale(old self)
+    invariant every name, found in all { @remembers(name, found) }
+    invariant every entry in @definitions.entries[..id] {
+      entry.body is none or all.has(entry.name)
+    }
+
     if @definitions.entries[id].body is none { continue }
     found = @fingerprint_of(u32(id))
     all[@definitions.entries[id].name] = found
@@ -78,6 +125,36 @@ pub fn Schema.difference(self, name: Str, other: Schema, other_name: Str) -> Dif
 }
 
 fn Schema.fingerprint_of(edit self, id: definitions.Id) -> Fingerprint fails Unresolved {
+  claim @only_hashes_stale(old self)
+  claim succeeds == definitions.is_current(@definitions.entries, id)
+  claim if succeeds {
+    @definitions.entries[id].state is :current(known) and fingerprint.is_of(result, known)
+  }
+
+  claim if definitions.is_current(old @definitions.entries, id) { identical(self, old self) }
+
   @refresher.refresh(edit @definitions, id)
   fingerprint.of(@definitions.identity(id) else panic("a refresh leaves its definition current"))
+}
+
+// Whether one type is the other, or leads to it through any number of definitions.
+pub spec fn Schema.reaches(self, from: Str, to: Str) -> Bool { @definitions.reaches(from, to) }
+
+// Whether this is the fingerprint of the identity that's up to date for a name.
+spec fn Schema.remembers(self, name: Str, found: Fingerprint) -> Bool {
+  @definitions.known(name) is some(known) and fingerprint.is_of(found, known)
+}
+
+// No definition has changed, and nothing that was up to date has been hashed again.
+spec fn Schema.only_hashes_stale(self, before: Schema) -> Bool {
+  @definitions.has_same_names(before.definitions)
+    and @refresher.only_hashes_stale(
+      before.refresher, @definitions.entries, before.definitions.entries,
+    )
+}
+
+pub proof fn hashing_keeps_reach(now: Schema, before: Schema, from: Str, to: Str) {
+  claim if now.only_hashes_stale(before) and now.reaches(from, to) { before.reaches(from, to) }
+
+  definitions.same_graph_reaches(now.definitions, before.definitions, from, to)
 }

@@ -1,0 +1,22 @@
+// A rule that takes several calls to state. Nothing calls this, and its claim is proved for every
+// schema that the package's calls can make.
+import ./typeprint { Schema, Type }
+
+// Rule 3: defining or removing one type doesn't change the fingerprint of a type that can't reach
+// it, and nothing is hashed to give that fingerprint again.
+pub fn edit_spares_others(start: Schema, name: Str, edited: Str, replacement: Type?) -> Bool {
+  claim if not start.reaches(name, edited) { result }
+
+  var schema = copy start
+  before = schema.fingerprint(name) catch _ { return true }
+  proof typeprint.hashing_keeps_reach(schema, start, name, edited)
+  count = schema.hashed_count()
+  if replacement is some(definition) {
+    schema.define(edited, definition) catch _ {}
+  } else {
+    _ = schema.remove(edited)
+  }
+
+  after = schema.fingerprint(name) catch _ { return false }
+  after == before and schema.hashed_count() == count
+}
