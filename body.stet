@@ -6,6 +6,7 @@ import ./types { DuplicateField, Field, Kind, Shape, Type }
 // The whole type is part 0. A part's children are side by side after it, in the order of their
 // names' bytes, which is where the order that fields were declared in is lost.
 pub type Body { pub readonly parts: List<Part>, names: Text }
+  claim every part in @parts { are_children_in_order(part.form, @parts, @names) }
 
 // A part's name is that of the field that holds it, and is empty for an item or for the whole type.
 pub type Part { pub readonly form: Form, name: Span }
@@ -128,9 +129,22 @@ pub fn Body.name(self, part: Int) -> Str {
   @names[span.start..span.end]
 }
 
-pub spec fn Body.name_of(self, part: Int) -> [u8] {
-  span = @parts.get(part)?.name else return []
-  if span.start <= span.end <= @names.size { @names.bytes[span.start..span.end] } else { [] }
+pub spec fn Body.name_of(self, part: Int) -> [u8] { name_in(@parts, @names, part) }
+
+spec fn name_in(parts: [Part], names: Str, part: Int) -> [u8] {
+  span = parts.get(part)?.name else return []
+  if span.start <= span.end <= names.size { names.bytes[span.start..span.end] } else { [] }
+}
+
+// Only fields have names, and no two of one record's are the same.
+spec fn are_children_in_order(form: Form, parts: [Part], names: Str) -> Bool {
+  :compound(shape, Span { start, end }) = form else return true
+  start <= end <= parts.size
+    and (every child in start + 1..end {
+      name_in(parts, names, child - 1) < name_in(parts, names, child)
+    })
+    and (shape.kind is :record | :choice
+      or every child in start..end { name_in(parts, names, child) == "" })
 }
 
 // Whether this part of a body, with those below it, says just what the type does.

@@ -4,10 +4,13 @@
 // pair that's joined already is skipped. Whatever separates it separates an earlier pair too, by a
 // path that's no longer. So the walk takes at most one pair for each part, and not each part with
 // each.
+part proofs/difference
+
 import graph { UnionFind }
 import ./body { Body, Span }
 import ./definitions { Definitions, Id }
 import ./identity
+import ./paths { Place, Sight }
 import ./types { Kind, Shape, Unresolved }
 
 pub type Step =
@@ -48,9 +51,10 @@ data Spot { id: Id, part: u32, shape: Shape, children: Span }
 
 // One of the two types' schemas. `meanings` remembers where its aliases end.
 type Side { all: read Definitions, meanings: Map<Id, Id> = Map() }
+  claim every alias, end in @meanings { paths.means(@all, alias, end) }
 
 // A pair was reached from the one at position `parent`, through the child with this name.
-data Pair { left: Spot, right: Spot, parent: u32, name: Str }
+data Pair { left: Spot, right: Spot, parent: u32, name: Str, path: ProofOnly<List<Step>> }
 
 type Walk {
   pairs: List<Pair> = [],
@@ -60,8 +64,21 @@ type Walk {
 
 pub fn between(ours: Definitions, our_id: Id, theirs: Definitions, their_id: Id) -> Difference?
     fails Unresolved {
+  spec types = Types.of(ours, our_id, theirs, their_id)
+
+  claim if succeeds and result is some(found) { types.are_separated_by(found) }
+  claim if fails { types.have_broken_name() }
+
   var left = Side { all: ours }, right = Side { all: theirs }, walk = Walk {}
-  top = Pair { left: left.spot(our_id, 0), right: right.spot(their_id, 0), parent: 0, name: "" }
+  proof broken_at(types, [])
+  top = Pair {
+    left: left.spot(our_id, 0),
+    right: right.spot(their_id, 0),
+    parent: 0,
+    name: "",
+    path: proof_only([]),
+  }
+
   if top.left.shape != top.right.shape {
     return Difference { path: [], left: top.left.shape, right: top.right.shape }
   }
@@ -69,13 +86,30 @@ pub fn between(ours: Definitions, our_id: Id, theirs: Definitions, their_id: Id)
   walk.offer(top, ours, theirs)
   var parent: u32 = 0
   while parent < walk.pairs.size {
+    invariant identical(left.all, ours)
+      and identical(right.all, theirs)
+      and are_reached(types, walk.pairs)
+
+    spec pair = walk.pairs[parent]
     var our_fields = Fields.of(ours, walk.pairs[parent].left)
     var their_fields = Fields.of(theirs, walk.pairs[parent].right)
     while first_name(our_fields.name(), their_fields.name()) is some(name) {
+      invariant identical(left.all, ours)
+        and identical(right.all, theirs)
+        and are_reached(types, walk.pairs)
+      invariant parent < walk.pairs.size and identical(walk.pairs[parent], pair)
+      invariant our_fields.are_of(ours, pair.left) and their_fields.are_of(theirs, pair.right)
+      invariant have_same_names(types, pair, our_fields.rest.start - pair.left.children.start)
+      invariant our_fields.rest.start - pair.left.children.start
+        == their_fields.rest.start - pair.right.children.start
+
+      spec onward = pair.path + [paths.step_of(pair.left.shape.kind, name)]
+      proof next_name_leads(types, pair, our_fields.rest.start - pair.left.children.start, name)
+      proof broken_at(types, onward)
       ours_here = our_fields.take_named(name, edit left)
       theirs_here = their_fields.take_named(name, edit right)
       if ours_here is some(a) and theirs_here is some(b) and a.shape == b.shape {
-        walk.offer(Pair { left: a, right: b, parent, name }, ours, theirs)
+        walk.offer(Pair { left: a, right: b, parent, name, path: proof_only(onward) }, ours, theirs)
       } else {
         path = walk.path_to(parent, name)
         return Difference { path, left: ours_here?.shape, right: theirs_here?.shape }
@@ -90,6 +124,8 @@ pub fn between(ours: Definitions, our_id: Id, theirs: Definitions, their_id: Id)
 
 // Queues a pair whose shapes agree, unless nothing new could be learned from it.
 fn Walk.offer(edit self, take pair: Pair, ours: Definitions, theirs: Definitions) {
+  claim identical(@pairs, old @pairs) or identical(@pairs, old @pairs + [old pair])
+
   Pair { left, right, .. } = pair
   if left.children.start == left.children.end and right.children.start == right.children.end {
     return
@@ -112,8 +148,15 @@ fn Walk.number(edit self, is_left: Bool, spot: Spot) -> u32 {
 
 // The path to the child with this name, of the pair at position `parent`.
 fn Walk.path_to(self, parent: u32, name: Str) -> List<Step> {
+  proved require are_chained(@pairs) and parent < @pairs.size
+  claim result == @pairs[parent].path + [paths.step_of(@pairs[parent].left.shape.kind, name)]
+
   var path: List<Step> = [step_into(@pairs[parent].left.shape.kind, name)], at = parent
   while at != 0 {
+    invariant at < @pairs.size
+    invariant @pairs[at].path + path.reversed()
+      == @pairs[parent].path + [paths.step_of(@pairs[parent].left.shape.kind, name)]
+
     pair = @pairs[at]
     path.push(step_into(@pairs[pair.parent].left.shape.kind, pair.name))
     at = pair.parent
@@ -154,9 +197,18 @@ fn first_name(ours: Str?, theirs: Str?) -> Str? {
 }
 
 fn Side.spot(edit self, start: Id, child: u32) -> Spot fails Unresolved {
+  claim identical(@all, old @all)
+  claim if succeeds {
+    is_real(@all, result) and paths.place_of(@all, start, child) == :part(result.id, result.part)
+  } else {
+    paths.place_of(@all, start, child) == :broken
+  }
+
   var id = start, part = child
   if @all.body(id).parts[part].form is :reference(mention) {
-    (id, part) = (@meaning(@all.entries[id].uses[mention].target), 0)
+    target = @all.entries[id].uses[mention].target
+    proof place_of_target(@all, id, part, target)
+    (id, part) = (@meaning(target), 0)
   }
 
   match @all.body(id).parts[part].form {
@@ -168,12 +220,53 @@ fn Side.spot(edit self, start: Id, child: u32) -> Spot fails Unresolved {
 
 // Follows aliases to a definition that isn't one.
 fn Side.meaning(edit self, start: Id) -> Id fails Unresolved {
+  claim identical(@all, old @all)
+  claim if succeeds { paths.means(@all, start, result) } else { paths.has_no_meaning(@all, start) }
+
   var passed = Set<Id>(), id = start
+  proof paths.meaning_of_each(@all, id)
   while @all.body(id).parts[0].form is :reference(mention) {
+    invariant have_same_meaning(@all, start, id) and is_one_step(@all, id)
+    invariant every alias in passed { have_same_meaning(@all, alias, id) }
+    invariant paths.target_at(@all, id, 0) is none
+      or every alias in passed { paths.is_nearer_end(@all, id, alias) }
+
+    proof paths.loop_has_no_meaning(@all, id)
     if not passed.add(id) { fail :alias_loop(@all.entries[id].name) }
+    spec last = id
     id = @meanings.get(id) else @all.entries[id].uses[mention].target
+    proof paths.meaning_of_each(@all, id)
+    proof passes_alias(@all, passed, last, id)
   }
 
   for alias in passed { @meanings[alias] = id }
   id
+}
+
+// The two types that are being compared.
+pub spec data Types { ours: Definitions, left: Place, theirs: Definitions, right: Place }
+
+pub spec fn Types.of(ours: Definitions, our_id: Id, theirs: Definitions, their_id: Id) -> Types {
+  Types {
+    ours,
+    left: paths.place_of(ours, our_id, 0),
+    theirs,
+    right: paths.place_of(theirs, their_id, 0),
+  }
+}
+
+// The path leads to just what's reported on each side, and those differ.
+pub spec fn Types.are_separated_by(self, found: Difference) -> Bool {
+  paths.sight(@ours, @left, found.path) == :found(found.left)
+    and paths.sight(@theirs, @right, found.path) == :found(found.right)
+    and found.left != found.right
+}
+
+spec data Route { steps: List<Step> }
+
+pub spec fn Types.have_broken_name(self) -> Bool {
+  any route: Route {
+    paths.follow(@ours, @left, route.steps) is :broken
+      or paths.follow(@theirs, @right, route.steps) is :broken
+  }
 }

@@ -10,6 +10,7 @@ import ./body
 import ./definitions { Definitions }
 import ./difference
 import ./fingerprint
+import ./paths
 import ./refresh { Refresher }
 import ./types
 
@@ -119,6 +120,17 @@ pub fn Schema.fingerprints(edit self) -> Map<Text, Fingerprint> fails Unresolved
 // It hashes nothing, but is quicker after a fingerprint, since it then skips the types that agree.
 pub fn Schema.difference(self, name: Str, other: Schema, other_name: Str) -> Difference?
     fails Unresolved {
+  spec types = difference.Types {
+    ours: @definitions,
+    left: paths.place_named(@definitions, name),
+    theirs: other.definitions,
+    right: paths.place_named(other.definitions, other_name),
+  }
+
+  claim if succeeds and result is some(found) { types.are_separated_by(found) }
+  claim if fails { types.have_broken_name() }
+
+  proof difference.broken_at(types, [])
   ours = @definitions
   theirs = other.definitions
   difference.between(ours, ours.id(name), theirs, theirs.id(other_name))
