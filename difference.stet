@@ -4,7 +4,7 @@
 // pair that's joined already is skipped. Whatever separates it separates an earlier pair too, by a
 // path that's no longer. So the walk takes at most one pair for each part, and not each part with
 // each.
-part proofs/difference
+part proofs/difference, proofs/shortest
 
 import graph { UnionFind }
 import ./body { Body, Span }
@@ -67,6 +67,10 @@ pub fn between(ours: Definitions, our_id: Id, theirs: Definitions, their_id: Id)
   spec types = Types.of(ours, our_id, theirs, their_id)
 
   claim if succeeds and result is some(found) { types.are_separated_by(found) }
+  claim if succeeds and paths.are_identities_right(types.ours, types.theirs) {
+    types.agree_short_of(result)
+  }
+
   claim if fails { types.have_broken_name() }
 
   var left = Side { all: ours }, right = Side { all: theirs }, walk = Walk {}
@@ -84,11 +88,14 @@ pub fn between(ours: Definitions, our_id: Id, theirs: Definitions, their_id: Id)
   }
 
   walk.offer(top, ours, theirs)
+  proof top_is_covered(types, walk.pairs)
   var parent: u32 = 0
   while parent < walk.pairs.size {
     invariant identical(left.all, ours)
       and identical(right.all, theirs)
       and are_reached(types, walk.pairs)
+
+    invariant walk.is_joined_soundly(ours, theirs) and is_searched_to(types, walk.pairs, parent)
 
     spec pair = walk.pairs[parent]
     var our_fields = Fields.of(ours, walk.pairs[parent].left)
@@ -103,31 +110,49 @@ pub fn between(ours: Definitions, our_id: Id, theirs: Definitions, their_id: Id)
       invariant our_fields.rest.start - pair.left.children.start
         == their_fields.rest.start - pair.right.children.start
 
+      invariant walk.is_joined_soundly(ours, theirs) and is_searched_to(types, walk.pairs, parent)
+      invariant covers_children(
+        types,
+        walk.pairs,
+        pair,
+        our_fields.rest.start - pair.left.children.start,
+      )
+
+      spec (queued, done) = (walk.pairs, our_fields.rest.start - pair.left.children.start)
       spec onward = pair.path + [paths.step_of(pair.left.shape.kind, name)]
-      proof next_name_leads(types, pair, our_fields.rest.start - pair.left.children.start, name)
+      proof next_name_leads(types, pair, done, name)
       proof broken_at(types, onward)
       ours_here = our_fields.take_named(name, edit left)
       theirs_here = their_fields.take_named(name, edit right)
       if ours_here is some(a) and theirs_here is some(b) and a.shape == b.shape {
         walk.offer(Pair { left: a, right: b, parent, name, path: proof_only(onward) }, ours, theirs)
+        proof one_more_child(types, queued, walk.pairs, parent, done)
       } else {
+        proof nothing_is_shorter(types, walk.pairs, parent)
         path = walk.path_to(parent, name)
         return Difference { path, left: ours_here?.shape, right: theirs_here?.shape }
       }
     }
 
+    proof one_more_pair(types, walk.pairs, parent)
     parent += 1
   }
 
+  proof nothing_is_shorter(types, walk.pairs, parent)
   none
 }
 
 // Queues a pair whose shapes agree, unless nothing new could be learned from it.
 fn Walk.offer(edit self, take pair: Pair, ours: Definitions, theirs: Definitions) {
+  proved require @is_joined_soundly(ours, theirs) and pair.left.shape == pair.right.shape
+  proved require is_real(ours, pair.left) and is_real(theirs, pair.right)
   claim identical(@pairs, old @pairs) or identical(@pairs, old @pairs + [old pair])
+  claim @is_joined_soundly(ours, theirs)
+  claim covers(ours, theirs, @pairs, old pair.left.place(), old pair.right.place())
 
   Pair { left, right, .. } = pair
   if left.children.start == left.children.end and right.children.start == right.children.end {
+    proof leaves_agree(ours, theirs, pair)
     return
   }
 
@@ -139,10 +164,20 @@ fn Walk.offer(edit self, take pair: Pair, ours: Definitions, theirs: Definitions
     return
   }
 
-  if @joined.union(@number(true, left), @number(false, right)) { @pairs.push(pair) }
+  our_number = @number(true, left)
+  their_number = @number(false, right)
+  proof numbering_is_sound(ours, theirs, self, old self)
+  spec (numbered, offered) = (self, pair)
+  if @joined.union(our_number, their_number) { @pairs.push(pair) }
+  proof joining_is_sound(ours, theirs, self, numbered, offered, our_number, their_number)
 }
 
 fn Walk.number(edit self, is_left: Bool, spot: Spot) -> u32 {
+  proved require @is_numbered()
+  claim @is_numbered()
+    and @only_adds_numbers(old self)
+    and @numbers.get((is_left, spot.id, spot.part)) == result
+
   @numbers.get_or_insert((is_left, spot.id, spot.part), u32(@numbers.size))
 }
 
@@ -260,6 +295,14 @@ pub spec fn Types.are_separated_by(self, found: Difference) -> Bool {
   paths.sight(@ours, @left, found.path) == :found(found.left)
     and paths.sight(@theirs, @right, found.path) == :found(found.right)
     and found.left != found.right
+}
+
+// Every shorter path leads to the same on both sides, or every path does if there's no difference.
+pub spec fn Types.agree_short_of(self, found: Difference?) -> Bool {
+  every path: List<Step> {
+    (found is some(difference) and path.size >= difference.path.size)
+      or paths.sight(@ours, @left, path) == paths.sight(@theirs, @right, path)
+  }
 }
 
 spec data Route { steps: List<Step> }

@@ -4,6 +4,7 @@ part proofs/paths
 import ./body { Form, Span }
 import ./definitions { Definitions, Id }
 import ./difference { Step }
+import ./format
 import ./types { Kind, Shape }
 
 // A path may lead to a part, to a field that isn't there, or to a name that stands for nothing.
@@ -97,4 +98,22 @@ pub spec fn shape_at(all: Definitions, id: Id, part: Int) -> Shape? {
 pub spec fn target_at(all: Definitions, id: Id, part: Int) -> Id? {
   some(:reference(mention)) = form_at(all, id, part) else return none
   all.entries[id].uses.get(mention)?.target
+}
+
+// Whether types that have been hashed to the same identity really have the same structure. That's
+// so if either schema has hashed nothing, and otherwise rests on the hashing, which isn't proved.
+pub spec fn are_identities_right(ours: Definitions, theirs: Definitions) -> Bool {
+  opaque
+
+  every a: Id {
+    every b: Id {
+      if ours.entries.get(a)?.state is some(:current(first))
+          and theirs.entries.get(b)?.state is some(:current(second))
+          and format.mark_of(first) == format.mark_of(second) {
+        every path: List<Step> {
+          sight(ours, :part(a, 0), path) == sight(theirs, :part(b, 0), path)
+        }
+      }
+    }
+  }
 }

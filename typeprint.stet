@@ -128,6 +128,10 @@ pub fn Schema.difference(self, name: Str, other: Schema, other_name: Str) -> Dif
   }
 
   claim if succeeds and result is some(found) { types.are_separated_by(found) }
+  claim if succeeds and paths.are_identities_right(types.ours, types.theirs) {
+    types.agree_short_of(result)
+  }
+
   claim if fails { types.have_broken_name() }
 
   proof difference.broken_at(types, [])

@@ -179,3 +179,10 @@ pub proof fn meaning_of_each(all: Definitions, id: Id) {
     meaning_of_one(all, id, end)
   }
 }
+
+pub proof fn stays_missing(all: Definitions, path: [Step]) {
+  decreases path.size
+  claim follow(all, :missing, path) == :missing
+
+  if not path.is_empty() { stays_missing(all, path[1..]) }
+}
