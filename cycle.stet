@@ -2,6 +2,7 @@
 // order.
 import graph { Graph }
 import sha256
+import ./format { Member }
 import ./minima { Minima }
 import ./order { Digest, Ranking }
 
@@ -14,6 +15,9 @@ pub type Cycle {
   links: Graph,
   depths: Minima,  // These say how many links away each member first differs from the one before.
 }
+  claim @outlines.size == @links.node_count
+  claim @digest
+    == sha256.sha256_of(format.cycle_bytes(described(@outlines, @links, @outlines.size)))
 
 // `members` says which member each of the given parts became.
 pub data Merged { cycle: Cycle, members: List<u32> }
@@ -22,6 +26,7 @@ const cycle_tag: u8 = '%'
 
 pub fn merge(outlines: [Digest], links: Graph, height: u32) -> Merged {
   require outlines.size == links.node_count
+  claim result.cycle.holds(outlines, links, result.members)
 
   Ranking { ranks: members, depths } = order.rank(outlines, links)
 
@@ -29,27 +34,97 @@ pub fn merge(outlines: [Digest], links: Graph, height: u32) -> Merged {
   var examples = List.filled(depths.size, u32(0))
   for part, member in members { examples[member] = u32(part) }
 
-  var merged_links = Graph.new(), bytes: List<u8> = [cycle_tag]
+  var merged_links = Graph.new()
   for part in examples {
-    bytes.extend(outlines[part])
-    bytes.put_be32(u32(links.successors(part).size))
-    for target in links.successors(part) {
-      merged_links.add(members[target])
-      bytes.put_be32(members[target])
-    }
-
+    for target in links.successors(part) { merged_links.add(members[target]) }
     merged_links.end_node()
   }
 
+  merged_outlines = examples.map(part => outlines[part])
   cycle = Cycle {
-    digest: sha256.sha256(bytes),
+    digest: digest_of(merged_outlines, merged_links),
     height,
-    outlines: examples.map(part => outlines[part]),
+    outlines: merged_outlines,
     links: merged_links,
     depths: Minima.of(depths),
   }
 
+  cycle.confirm(outlines, links, members)
   Merged { cycle, members }
+}
+
+fn digest_of(outlines: [Digest], links: Graph) -> Digest {
+  require outlines.size == links.node_count
+  claim result == sha256.sha256_of(format.cycle_bytes(described(outlines, links, outlines.size)))
+
+  var bytes: List<u8> = [cycle_tag]
+  for member, outline in outlines {
+    invariant bytes == format.cycle_bytes(described(outlines, links, member))
+
+    targets = links.successors(member)
+    bytes.extend(outline)
+    bytes.put_be32(u32(targets.size))
+    spec start = bytes
+    for slot, target in targets {
+      invariant bytes == start + format.positions_bytes(targets[..slot])
+
+      bytes.put_be32(target)
+    }
+  }
+
+  sha256.sha256(bytes)
+}
+
+spec fn described(outlines: [Digest], links: Graph, count: Int) -> [Member] {
+  require count <= outlines.size == links.node_count
+
+  range_list(0, count).map(at => Member { outline: outlines[at], targets: links.successors(at) })
+}
+
+// The searches that match parts with members aren't proved, and a wrong match could give two
+// different types one fingerprint. So each answer is checked, which is far quicker than finding it.
+fn Cycle.confirm(self, outlines: [Digest], links: Graph, members: [u32]) {
+  claim @holds(outlines, links, members)
+
+  if members.size != outlines.size or links.node_count != outlines.size { mismatch() }
+  for part, member in members {
+    invariant every done in 0..part { @matches(outlines, links, members, done) }
+
+    targets = links.successors(part)
+    expected = @links.successors(member)
+    if outlines[part] != @outlines[member] or targets.size != expected.size { mismatch() }
+    for slot, target in targets {
+      invariant every done in 0..slot { member_of(targets[done], members) == expected[done] }
+
+      found = if target < members.size { members[target] } else { target - u32(members.size) }
+      if found != expected[slot] { mismatch() }
+    }
+  }
+}
+
+fn mismatch() -> never {
+  panic("a part was matched with a member that differs from it")
+}
+
+// Each part has its member's outline, and its links lead to parts of the members that that one's
+// do. So no walk along links can tell a part from its member.
+pub spec fn Cycle.holds(self, outlines: [Digest], links: Graph, members: [u32]) -> Bool {
+  members.size == outlines.size == links.node_count
+    and every part in 0..members.size { @matches(outlines, links, members, part) }
+}
+
+spec fn Cycle.matches(self, outlines: [Digest], links: Graph, members: [u32], part: Int) -> Bool {
+  require 0 <= part < members.size, members.size == outlines.size == links.node_count
+
+  member = members[part]
+  if member >= @outlines.size or outlines[part] != @outlines[member] { return false }
+  (targets, expected) = (links.successors(part), @links.successors(member))
+  targets.size == expected.size
+    and every slot in 0..targets.size { member_of(targets[slot], members) == expected[slot] }
+}
+
+spec fn member_of(target: u32, members: [u32]) -> Int {
+  if target < members.size { members[target] } else { target - members.size }
 }
 
 // Unrolling a cycle makes parts that link into it, and equal its members without being among them.
@@ -58,8 +133,14 @@ pub fn merge(outlines: [Digest], links: Graph, height: u32) -> Merged {
 
 // Returns the member that has this outline and links to just these members.
 pub fn Cycle.find_part(self, outline: Digest, targets: [u32]) -> u32? {
-  @search(member => {
-    if outline_contrast(outline, @outlines[member]) is some(found) { return found.is_before }
+  claim if result is some(member) {
+    member < @outlines.size
+      and @outlines[member] == outline
+      and @links.successors(member) == targets
+  }
+
+  found = try @search(member => {
+    if outline_contrast(outline, @outlines[member]) is some(contrast) { return contrast.is_before }
 
     // Lists and optionals have one link, and so are spared looking up which differs soonest.
     if targets is [target] {
@@ -74,14 +155,21 @@ pub fn Cycle.find_part(self, outline: Digest, targets: [u32]) -> u32? {
 
     first?.is_before
   })
+
+  if @outlines[found] != outline or @links.successors(found) != targets { mismatch() }
+  found
 }
 
 // Returns the member that each part equals, for parts that all reach one another. Either all of
 // them equal members or none does. A link to `outlines.size + m` leads to member m.
 pub fn Cycle.find_loop(self, outlines: [Digest], links: Graph) -> List<u32>? {
+  claim if result is some(members) { @holds(outlines, links, members) }
+
   var walk = Walk { visits: List.filled(outlines.size, none) }
   _ = try @search(member => walk.contrast(self, outlines, links, member)?.is_before)
-  List.filled_by(outlines.size, part => walk.visit(part).twin)
+  members = List.filled_by(outlines.size, part => walk.visit(part).twin)
+  @confirm(outlines, links, members)
+  members
 }
 
 // Says how many links away one part first differs from another, and whether it's the lesser there.

@@ -55,6 +55,23 @@ pub spec fn outline_bytes(shape: Shape, children: [Child]) -> [u8] {
   shape_bytes(shape) + children.flat_map(child => child_bytes(child))
 }
 
+// A member of a cycle, with the positions that its inside links lead to.
+pub spec data Member { outline: Digest, targets: List<u32> }
+
+pub spec fn positions_bytes(targets: [u32]) -> [u8] {
+  targets.flat_map(target => big_endian_bytes(target, 4))
+}
+
+pub spec fn member_bytes(member: Member) -> [u8] {
+  member.outline + big_endian_bytes(member.targets.size, 4) + positions_bytes(member.targets)
+}
+
+spec fn members_bytes(members: [Member]) -> [u8] {
+  members.flat_map(member => member_bytes(member))
+}
+
+pub spec fn cycle_bytes(members: [Member]) -> [u8] { ['%'] + members_bytes(members) }
+
 // Two identities are written as the same bytes only if they're the same, in every bit of a width.
 pub proof fn marks_are_unambiguous(first: Mark, second: Mark) {
   claim if mark_bytes(first) == mark_bytes(second) { first == second }
@@ -76,4 +93,14 @@ pub proof fn outlines_are_unambiguous(a: Shape, of_a: [Child], b: Shape, of_b: [
     of_b.flat_map(child => child_bytes(child)),
   )
   children_read_back(of_a, of_b)
+}
+
+// Rule 2, for a cycle: two hash the same bytes only if they have the same outlines and links.
+pub proof fn cycles_are_unambiguous(a: [Member], b: [Member]) {
+  require every member in a { member.targets.size < 1 << 32 }
+  require every member in b { member.targets.size < 1 << 32 }
+  claim if cycle_bytes(a) == cycle_bytes(b) { a == b }
+
+  same_pieces(['%'], members_bytes(a), ['%'], members_bytes(b))
+  members_read_back(a, b)
 }

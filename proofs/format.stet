@@ -1,4 +1,4 @@
-// Each piece of an outline can be read back from its bytes, whatever follows it.
+// Each piece of an outline or a cycle can be read back from its bytes, whatever follows it.
 part of format
 
 proof fn same_pieces(a: [u8], after_a: [u8], b: [u8], after_b: [u8]) {
@@ -84,5 +84,66 @@ proof fn children_read_back(a: [Child], b: [Child]) {
       b[1..].flat_map(child => child_bytes(child)),
     )
     children_read_back(a[1..], b[1..])
+  }
+}
+
+proof fn positions_read_back(a: [u32], after_a: [u8], b: [u32], after_b: [u8]) {
+  require a.size == b.size
+  decreases a.size
+  claim if positions_bytes(a) + after_a == positions_bytes(b) + after_b {
+    a == b and after_a == after_b
+  }
+
+  if a.is_empty() { return }
+  first_position(a)
+  first_position(b)
+  number_reads_back(
+    a[0],
+    positions_bytes(a[1..]) + after_a,
+    b[0],
+    positions_bytes(b[1..]) + after_b,
+  )
+  positions_read_back(a[1..], after_a, b[1..], after_b)
+}
+
+proof fn first_position(targets: [u32]) {
+  require targets.size > 0
+  claim positions_bytes(targets) == big_endian_bytes(targets[0], 4) + positions_bytes(targets[1..])
+}
+
+proof fn member_reads_back(a: Member, after_a: [u8], b: Member, after_b: [u8]) {
+  require a.targets.size < 1 << 32, b.targets.size < 1 << 32
+  claim if member_bytes(a) + after_a == member_bytes(b) + after_b { a == b and after_a == after_b }
+
+  rest_a = positions_bytes(a.targets) + after_a
+  rest_b = positions_bytes(b.targets) + after_b
+  same_pieces(
+    a.outline,
+    big_endian_bytes(a.targets.size, 4) + rest_a,
+    b.outline,
+    big_endian_bytes(b.targets.size, 4) + rest_b,
+  )
+  number_reads_back(a.targets.size, rest_a, b.targets.size, rest_b)
+  if a.targets.size == b.targets.size {
+    positions_read_back(a.targets, after_a, b.targets, after_b)
+  }
+}
+
+proof fn first_member(members: [Member]) {
+  require members.size > 0
+  claim members_bytes(members) == member_bytes(members[0]) + members_bytes(members[1..])
+}
+
+proof fn members_read_back(a: [Member], b: [Member]) {
+  require every member in a { member.targets.size < 1 << 32 }
+  require every member in b { member.targets.size < 1 << 32 }
+  decreases a.size
+  claim if members_bytes(a) == members_bytes(b) { a == b }
+
+  if a.size > 0 { first_member(a) }
+  if b.size > 0 { first_member(b) }
+  if a.size > 0 and b.size > 0 {
+    member_reads_back(a[0], members_bytes(a[1..]), b[0], members_bytes(b[1..]))
+    members_read_back(a[1..], b[1..])
   }
 }
