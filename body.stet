@@ -66,7 +66,6 @@ pub fn flatten(whole: Type) -> Flattened fails DuplicateField {
       }
     }
 
-    prove is_placed(form, next.inner, queue, mentions)
     prove every at in 0..body.parts.size {
       is_placed(body.parts[at].form, queue[at].inner, queue, mentions)
     } by {
@@ -101,21 +100,12 @@ fn queue_fields(edit queue: List<Waiting>, fields: [Field]) -> Span {
   claim if are_distinct(fields) { succeeds }
 
   start = queue.size
-  for at, (name, inner) in fields {
-    invariant queue.size == start + at and identical(queue[..start], old queue)
-    invariant every done in 0..at { is_field(queue[start + done], fields[done]) }
-
-    queue.push(Waiting { name, inner })
-  }
+  for (name, inner) in fields { queue.push(Waiting { name, inner }) }
 
   spec declared = queue[start..]
   queue[start..].sort_with((a, b) => a.name < b.name)
   proof same_fields(fields, declared, queue[start..])
   for at in start + 1..queue.size {
-    invariant every earlier in start + 1..min(at, queue.size) {
-      queue[earlier - 1].name < queue[earlier].name
-    }
-
     if queue[at].name == queue[at - 1].name { fail DuplicateField { name: queue[at].name } }
   }
 

@@ -176,7 +176,6 @@ fn Definitions.replace_uses(edit self, id: Id, take uses: List<Use>) {
   proof counts_follow_uses(@entries, old @entries, id)
   for at, use in dropped {
     invariant @is_sound_with(dropped[at..]) and @only_drops_names(old self, id)
-    invariant identical(@entries[id].uses, old uses)
 
     spec counted = @entries
     @entries[use.target].mention_count -= 1
@@ -234,7 +233,6 @@ fn Definitions.make_stale(edit self, id: Id) {
 
   @entries[id].state = :stale
   for mention in 0..@entries[id].uses.size {
-    invariant sets_state(@entries, old @entries, id, :stale)
     invariant is_partly_linked(@entries, id, mention, @entries[id].uses.size)
 
     Use { target, position } = @entries[id].uses[mention]

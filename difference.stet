@@ -188,7 +188,6 @@ fn Walk.path_to(self, parent: u32, name: Str) -> List<Step> {
 
   var path: List<Step> = [step_into(@pairs[parent].left.shape.kind, name)], at = parent
   while at != 0 {
-    invariant at < @pairs.size
     invariant @pairs[at].path + path.reversed()
       == @pairs[parent].path + [paths.step_of(@pairs[parent].left.shape.kind, name)]
 

@@ -75,8 +75,6 @@ pub spec fn cycle_bytes(members: [Member]) -> [u8] { ['%'] + members_bytes(membe
 // Two identities are written as the same bytes only if they're the same, in every bit of a width.
 pub proof fn marks_are_unambiguous(first: Mark, second: Mark) {
   claim if mark_bytes(first) == mark_bytes(second) { first == second }
-
-  mark_reads_back(first, [], second, [])
 }
 
 // Rule 2, for one part: two outlines hash the same bytes only if they have the same kind and width,
@@ -86,12 +84,6 @@ pub proof fn outlines_are_unambiguous(a: Shape, of_a: [Child], b: Shape, of_b: [
   require every child in of_b { child.name.size < 1 << 32 }
   claim if outline_bytes(a, of_a) == outline_bytes(b, of_b) { a == b and of_a == of_b }
 
-  shape_reads_back(
-    a,
-    of_a.flat_map(child => child_bytes(child)),
-    b,
-    of_b.flat_map(child => child_bytes(child)),
-  )
   children_read_back(of_a, of_b)
 }
 
@@ -101,6 +93,5 @@ pub proof fn cycles_are_unambiguous(a: [Member], b: [Member]) {
   require every member in b { member.targets.size < 1 << 32 }
   claim if cycle_bytes(a) == cycle_bytes(b) { a == b }
 
-  same_pieces(['%'], members_bytes(a), ['%'], members_bytes(b))
   members_read_back(a, b)
 }

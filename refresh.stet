@@ -77,10 +77,6 @@ fn Refresher.search(edit self, edit all: Definitions, start: Id) fails Broken {
       @stack[0] == start
     }
 
-    invariant if definitions.is_current(old all.entries, start) {
-      identical(all, old all) and identical(self, old self)
-    }
-
     if all.entries[@stack[visit.position]].uses.get(visit.next_use) is some(use) {
       target = use.target
       visit.next_use += 1
@@ -124,7 +120,6 @@ fn Refresher.follow(edit self, edit all: Definitions, id: Id) fails Broken {
 
   position = u32(@stack.size)
   all.open(id, position)
-  proof count_follows_state(all.entries, old all.entries, id, :open(position))
   @stack.push(id)
   @visits.push(Visit { position, lowest: position })
 }
@@ -163,8 +158,6 @@ fn Refresher.hash_group(edit self, edit all: Definitions, base: u32) fails Broke
   if @group.identity(0) is none { fail Broken { culprit: @stack[base] } }
 
   for peer, id in @stack[base..] {
-    invariant definitions.is_linked(all.entries) and all.has_same_names(old all)
-    invariant has_finished(all.entries, old all.entries, base, base + peer)
     invariant current_count(all.entries) == current_count(old all.entries) + peer
 
     spec before = all.entries

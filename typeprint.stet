@@ -134,7 +134,6 @@ pub fn Schema.difference(self, name: Str, other: Schema, other_name: Str) -> Dif
 
   claim if fails { types.have_broken_name() }
 
-  proof difference.broken_at(types, [])
   ours = @definitions
   theirs = other.definitions
   difference.between(ours, ours.id(name), theirs, theirs.id(other_name))

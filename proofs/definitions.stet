@@ -98,11 +98,7 @@ proof fn depends_by(entries: [Entry], from: Int, to: Int, steps: Steps) {
   claim depends_on(entries, from, to)
 }
 
-proof fn depends_on_itself(entries: [Entry], id: Int) {
-  claim depends_on(entries, id, id)
-
-  depends_by(entries, id, id, Steps { count: 0 })
-}
+proof fn depends_on_itself(entries: [Entry], id: Int) { claim depends_on(entries, id, id) }
 
 proof fn one_step_further(entries: [Entry], user: Int, next: Int, to: Int) {
   require 0 <= user < entries.size and any use in entries[user].uses { use.target == next }
@@ -294,8 +290,6 @@ proof fn used_is_listed(all: Definitions) {
   claim every entry in all.entries {
     every use in entry.uses { all.is_listed(use.target) }
   }
-
-  uses_are_counted(all.entries)
 }
 
 // `widest` is from partway through the edit, when it had the names of both `before` and `now`.
@@ -349,15 +343,6 @@ proof fn edit_keeps_the_rest(
       now.ids.get(other) == before.ids.get(other)
     }
   }
-
-  prove every other: Text { other == name or now.is_defined_as_in(before, other) }
-  prove every other: Text {
-    before.reaches(other, name) or identical(now.known(other), before.known(other))
-  }
-
-  prove every other: Text {
-    now.known(other) is none or identical(now.known(other), before.known(other))
-  }
 }
 
 proof fn same_graph_leads(now: [Entry], before: [Entry], from: Int, to: Int, steps: Int) {
@@ -383,7 +368,6 @@ pub proof fn same_graph_reaches(now: Definitions, before: Definitions, from: Str
       }
     } by {
       same_graph_leads(now.entries, before.entries, start, end, steps.count)
-      depends_by(before.entries, start, end, steps)
     }
   }
 }

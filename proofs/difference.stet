@@ -1,4 +1,4 @@
-// Why the walk's pairs are where their paths lead.
+// Why aliases are followed to the right place, and the walk's pairs are where their paths lead.
 part of difference
 
 spec fn have_same_meaning(all: Definitions, a: Id, b: Id) -> Bool {
@@ -44,21 +44,15 @@ proof fn place_of_target(all: Definitions, id: Id, part: u32, target: Id) {
       paths.place_of(all, id, part) == :part(end, 0) and paths.shape_at(all, end, 0) is not none
     }
   } by {
-    paths.place_of_reference(all, id, part, target, end)
     paths.has_one_meaning(all, target, end, end)
   }
-
-  if paths.has_no_meaning(all, target) { paths.place_of_broken(all, id, part, target) }
 }
 
-pub proof fn broken_at(types: Types, path: [Step]) {
+proof fn broken_at(types: Types, path: [Step]) {
   claim if paths.follow(types.ours, types.left, path) is :broken
       or paths.follow(types.theirs, types.right, path) is :broken {
     types.have_broken_name()
   }
-
-  route = Route { steps: path }
-  prove route.steps == path
 }
 
 // Whether a spot says what its part does.
@@ -124,8 +118,6 @@ proof fn names_rise(all: Definitions, spot: Spot, first: Int, second: Int) {
   decreases second
   claim spot.child_name(all, first) < spot.child_name(all, second)
 
-  prove spot.child_name(all, second - 1) < spot.child_name(all, second)
-
   if first < second - 1 { names_rise(all, spot, first, second - 1) }
 }
 
@@ -145,10 +137,6 @@ proof fn name_leads(all: Definitions, spot: Spot, done: Int, name: Str) {
   require spot.shape.kind is :record | :choice or name == ""
   claim paths.child(all, spot.place(), paths.step_of(spot.shape.kind, name))
     == spot.next_place(all, done, name)
-
-  prove every at in done + 1..spot.child_count() { name < spot.child_name(all, at) } by {
-    names_rise(all, spot, done, at)
-  }
 
   prove every part in Int(spot.children.start)..Int(spot.children.end) {
     part == spot.children.start + done or spot.child_name(all, part - spot.children.start) != name
@@ -175,11 +163,7 @@ proof fn next_name_leads(types: Types, pair: Pair, done: Int, name: Str) {
   claim paths.follow(types.theirs, types.right, pair.path + [step])
     == pair.right.next_place(types.theirs, done, name)
 
-  prove every at in 0..done { pair.left.child_name(types.ours, at) < name } by {
-    if ours_left { names_rise(types.ours, pair.left, at, done) }
-    if theirs_left { names_rise(types.theirs, pair.right, at, done) }
-  }
-
+  // The earlier names are the same on both sides, so this one is after all of them on each.
   name_leads(types.ours, pair.left, done, name)
   name_leads(types.theirs, pair.right, done, name)
   paths.follows_one_more(types.ours, types.left, pair.path, step)

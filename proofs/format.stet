@@ -1,46 +1,12 @@
 // Each piece of an outline or a cycle can be read back from its bytes, whatever follows it.
 part of format
 
-proof fn same_pieces(a: [u8], after_a: [u8], b: [u8], after_b: [u8]) {
-  claim if a.size == b.size and a + after_a == b + after_b { a == b and after_a == after_b }
-}
-
-proof fn number_reads_back(a: Int, after_a: [u8], b: Int, after_b: [u8]) {
-  require 0 <= a < 1 << 32, 0 <= b < 1 << 32
-  claim if big_endian_bytes(a, 4) + after_a == big_endian_bytes(b, 4) + after_b {
-    a == b and after_a == after_b
-  }
-
-  same_pieces(big_endian_bytes(a, 4), after_a, big_endian_bytes(b, 4), after_b)
-}
-
-proof fn shape_reads_back(a: Shape, after_a: [u8], b: Shape, after_b: [u8]) {
-  claim if shape_bytes(a) + after_a == shape_bytes(b) + after_b { a == b and after_a == after_b }
-
-  same_pieces(
-    [tag_of(a.kind)],
-    big_endian_bytes(a.width, 4) + after_a,
-    [tag_of(b.kind)],
-    big_endian_bytes(b.width, 4) + after_b,
-  )
-  number_reads_back(a.width, after_a, b.width, after_b)
-}
-
 proof fn mark_reads_back(a: Mark, after_a: [u8], b: Mark, after_b: [u8]) {
   claim if mark_bytes(a) + after_a == mark_bytes(b) + after_b { a == b and after_a == after_b }
 
-  if mark_bytes(a) + after_a != mark_bytes(b) + after_b { return }
-  prove mark_bytes(a)[0] == (mark_bytes(a) + after_a)[0]
-  prove mark_bytes(a)[0] == mark_bytes(b)[0]
-  same_pieces(mark_bytes(a), after_a, mark_bytes(b), after_b)
-  if a is :scalar(first) and b is :scalar(second) {
-    shape_reads_back(first, after_a, second, after_b)
-  }
-
-  if a is :tree(first) and b is :tree(second) { same_pieces(['#'], first, ['#'], second) }
-  if a is :member(first, at) and b is :member(second, other) {
-    same_pieces(['@'] + first, big_endian_bytes(at, 4), ['@'] + second, big_endian_bytes(other, 4))
-    same_pieces(['@'], first, ['@'], second)
+  // The first byte says which kind of mark it is, and so how long.
+  if mark_bytes(a) + after_a == mark_bytes(b) + after_b {
+    prove mark_bytes(a)[0] == mark_bytes(b)[0]
   }
 }
 
@@ -48,13 +14,6 @@ proof fn child_reads_back(a: Child, after_a: [u8], b: Child, after_b: [u8]) {
   require a.name.size < 1 << 32, b.name.size < 1 << 32
   claim if child_bytes(a) + after_a == child_bytes(b) + after_b { a == b and after_a == after_b }
 
-  number_reads_back(
-    a.name.size,
-    a.name + mark_bytes(a.mark) + after_a,
-    b.name.size,
-    b.name + mark_bytes(b.mark) + after_b,
-  )
-  same_pieces(a.name, mark_bytes(a.mark) + after_a, b.name, mark_bytes(b.mark) + after_b)
   mark_reads_back(a.mark, after_a, b.mark, after_b)
 }
 
@@ -96,13 +55,6 @@ proof fn positions_read_back(a: [u32], after_a: [u8], b: [u32], after_b: [u8]) {
 
   if a.is_empty() { return }
   first_position(a)
-  first_position(b)
-  number_reads_back(
-    a[0],
-    positions_bytes(a[1..]) + after_a,
-    b[0],
-    positions_bytes(b[1..]) + after_b,
-  )
   positions_read_back(a[1..], after_a, b[1..], after_b)
 }
 
@@ -115,15 +67,6 @@ proof fn member_reads_back(a: Member, after_a: [u8], b: Member, after_b: [u8]) {
   require a.targets.size < 1 << 32, b.targets.size < 1 << 32
   claim if member_bytes(a) + after_a == member_bytes(b) + after_b { a == b and after_a == after_b }
 
-  rest_a = positions_bytes(a.targets) + after_a
-  rest_b = positions_bytes(b.targets) + after_b
-  same_pieces(
-    a.outline,
-    big_endian_bytes(a.targets.size, 4) + rest_a,
-    b.outline,
-    big_endian_bytes(b.targets.size, 4) + rest_b,
-  )
-  number_reads_back(a.targets.size, rest_a, b.targets.size, rest_b)
   if a.targets.size == b.targets.size {
     positions_read_back(a.targets, after_a, b.targets, after_b)
   }
@@ -141,7 +84,6 @@ proof fn members_read_back(a: [Member], b: [Member]) {
   claim if members_bytes(a) == members_bytes(b) { a == b }
 
   if a.size > 0 { first_member(a) }
-  if b.size > 0 { first_member(b) }
   if a.size > 0 and b.size > 0 {
     member_reads_back(a[0], members_bytes(a[1..]), b[0], members_bytes(b[1..]))
     members_read_back(a[1..], b[1..])

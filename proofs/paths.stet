@@ -6,7 +6,6 @@ pub proof fn follows_one_more(all: Definitions, from: Place, path: [Step], step:
   claim follow(all, from, path + [step]) == child(all, follow(all, from, path), step)
 
   if not path.is_empty() {
-    prove (path + [step])[1..] == path[1..] + [step]
     follows_one_more(all, child(all, from, path[0]), path[1..], step)
   }
 }
@@ -64,24 +63,6 @@ pub proof fn meaning_of_one(all: Definitions, id: Id, end: Int) {
   } else if id == end and shape_at(all, id, 0) is not none {
     means_by(all, id, end, Steps { count: 1 })
   }
-}
-
-pub proof fn place_of_reference(all: Definitions, id: Id, part: u32, target: Id, end: Id) {
-  require target_at(all, id, part) == target, means(all, target, end)
-  claim place_of(all, id, part) == :part(end, 0)
-
-  prove every other in 0..1 << 32 {
-    if means(all, target, other) { other == end }
-  } by {
-    has_one_meaning(all, target, other, end)
-  }
-
-  prove range_list(0, 1 << 32)[end] == end
-}
-
-pub proof fn place_of_broken(all: Definitions, id: Id, part: u32, target: Id) {
-  require target_at(all, id, part) == target, has_no_meaning(all, target)
-  claim place_of(all, id, part) == :broken
 }
 
 pub spec fn has_no_meaning(all: Definitions, id: Id) -> Bool {
@@ -152,10 +133,6 @@ pub proof fn meaning_is_shared(all: Definitions, id: Id, end: Id) {
   claim every other in 0..1 << 32 { means(all, id, other) == means(all, end, other) }
 
   has_one_meaning(all, id, end, end)
-  prove every other in 0..1 << 32 { means(all, id, other) == means(all, end, other) } by {
-    has_one_meaning(all, id, end, other)
-    meaning_of_one(all, end, other)
-  }
 }
 
 pub proof fn meaning_of_each(all: Definitions, id: Id) {

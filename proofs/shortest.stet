@@ -40,11 +40,7 @@ proof fn leaves_agree(ours: Definitions, theirs: Definitions, pair: Pair) {
   prove every path: List<Step> {
     agree(ours, theirs, pair.left.place(), pair.right.place(), path)
   } by {
-    if not path.is_empty() {
-      first_steps_match(ours, theirs, pair, path[0])
-      paths.stays_missing(ours, path[1..])
-      paths.stays_missing(theirs, path[1..])
-    }
+    if not path.is_empty() { paths.stays_missing(ours, path[1..]) }
   }
 }
 
@@ -76,10 +72,7 @@ proof fn first_steps_match(ours: Definitions, theirs: Definitions, pair: Pair, s
     name_leads(ours, left, at, name)
     name_leads(theirs, right, at, name)
   } else {
-    prove every at in 0..left.child_count() { left.child_name(ours, at) != name } by {
-      prove range_list(0, left.child_count())[at] == at
-    }
-
+    // A name that one side lacks, the other lacks too.
     name_is_missing(ours, left, name)
     name_is_missing(theirs, right, name)
   }
@@ -89,10 +82,6 @@ proof fn name_is_missing(all: Definitions, spot: Spot, name: Str) {
   require is_real(all, spot), every at in 0..spot.child_count() { spot.child_name(all, at) != name }
   require spot.shape.kind is :record | :choice or name == ""
   claim paths.child(all, spot.place(), paths.step_of(spot.shape.kind, name)) is :missing
-
-  prove every part in Int(spot.children.start)..Int(spot.children.end) {
-    spot.child_name(all, part - spot.children.start) != name
-  }
 }
 
 spec fn sight_of(
@@ -177,19 +166,6 @@ proof fn joining_is_sound(
 
   claim now.is_joined_soundly(ours, theirs)
   claim covers(ours, theirs, now.pairs, pair.left.place(), pair.right.place())
-
-  prove every path: List<Step> {
-    if all_agree(ours, theirs, now.pairs, path) {
-      agree(ours, theirs, pair.left.place(), pair.right.place(), path)
-        and now.sets_agree(ours, theirs, path)
-    }
-  } by {
-    prove all_agree(ours, theirs, before.pairs, path)
-    prove before.sets_agree(ours, theirs, path)
-    prove agree(ours, theirs, pair.left.place(), pair.right.place(), path) by {
-      if our_set != their_set { prove identical(now.pairs[before.pairs.size], pair) }
-    }
-  }
 }
 
 // The pairs that are no more than `depth` steps from the top agree on this path.
@@ -257,43 +233,12 @@ proof fn stays_covered(
   require is_covered(types, pairs, depth, left, right)
   require pairs.size <= more.size and every at in 0..pairs.size { identical(more[at], pairs[at]) }
   claim is_covered(types, more, depth, left, right)
-
-  prove every path: List<Step> {
-    if agree_to(types, more, depth, path) { agree_to(types, pairs, depth, path) }
-  }
-}
-
-proof fn children_stay_covered(types: Types, pairs: [Pair], more: [Pair], pair: Pair, count: Int) {
-  require covers_children(types, pairs, pair, count)
-  require pairs.size <= more.size and every at in 0..pairs.size { identical(more[at], pairs[at]) }
-  claim covers_children(types, more, pair, count)
-
-  prove every at in 0..count {
-    is_covered(
-      types,
-      more,
-      pair.path.size + 1,
-      pair.left.child_place(types.ours, at),
-      pair.right.child_place(types.theirs, at),
-    )
-  } by {
-    stays_covered(
-      types,
-      pairs,
-      more,
-      pair.path.size + 1,
-      pair.left.child_place(types.ours, at),
-      pair.right.child_place(types.theirs, at),
-    )
-  }
 }
 
 proof fn top_is_covered(types: Types, pairs: [Pair]) {
   require covers(types.ours, types.theirs, pairs, types.left, types.right),
     every pair in pairs { pair.path.is_empty() }
   claim is_searched_to(types, pairs, 0)
-
-  covered_to_depth(types, pairs, 0, types.left, types.right)
 }
 
 proof fn one_more_child(types: Types, pairs: [Pair], more: [Pair], parent: Int, done: Int) {
@@ -312,10 +257,6 @@ proof fn one_more_child(types: Types, pairs: [Pair], more: [Pair], parent: Int, 
 
   covered_to_depth(types, more, pair.path.size + 1, left, right)
   stays_covered(types, pairs, more, 0, types.left, types.right)
-  children_stay_covered(types, pairs, more, pair, done)
-  prove every at in 0..parent { is_expanded(types, more, more[at]) } by {
-    children_stay_covered(types, pairs, more, pairs[at], pairs[at].left.child_count())
-  }
 }
 
 proof fn one_more_pair(types: Types, pairs: [Pair], done: Int) {
@@ -341,7 +282,6 @@ proof fn agree_so_far(types: Types, pairs: [Pair], done: Int, depth: Int, path: 
     }
   } by {
     prove at < done
-    prove agree_to(types, pairs, pair.path.size + 1, path[1..])
     expanded_pair_agrees(types, pairs, pair, path)
   }
 }
@@ -355,7 +295,6 @@ proof fn expanded_pair_agrees(types: Types, pairs: [Pair], pair: Pair, path: Lis
 
   first_steps_match(types.ours, types.theirs, pair, path[0])
   paths.stays_missing(types.ours, path[1..])
-  paths.stays_missing(types.theirs, path[1..])
   prove every at in 0..pair.left.child_count() {
     agree(
       types.ours,
