@@ -195,6 +195,19 @@ test difference_text {
   :list(:optional(pair(:text, :text))), :list(:optional(pair(:float(32), :boolean))) => "[]?.left: text versus float(32)"
 }
 
+test "a difference shows the width of each kind that has one" {
+  expect difference_text(:signed(8), :float(16)) == "signed(8) versus float(16)"
+  expect difference_text(:unsigned(258), :chars(258)) == "unsigned(258) versus chars(258)"
+  expect difference_text(:boolean, :optional(:text)) == "boolean versus optional"
+  expect difference_text(:list(:text), :array(0, :text)) == "list versus array(0)"
+}
+
+test "a path's text shows a step into a field with no name" {
+  ours: Type = :record([("", :record([("a", :text)]))])
+  theirs: Type = :record([("", :record([("a", :boolean)]))])
+  expect difference_text(ours, theirs) == ".a: text versus boolean"
+}
+
 test "a difference isn't guessed at past a broken name" {
   schema = schema_of([("Trip", :list(:named("Leg"))), ("Echo", :named("Echo"))])
   expect schema.difference("Trip", schema, "Trip") fails :undefined("Leg")

@@ -104,6 +104,19 @@ fn rings(size: Int) {
   })
 }
 
+// Which of two outlines comes first is up to their hashes, so this is `rings` the other way round.
+fn opposite_ring(size: Int) {
+  var schema = Schema.new()
+  for at in 1..size {
+    schema.define("Step {at}", :optional(:named("Step {(at + 1) % size}")))
+  }
+
+  schema.define("Step 0", :list(:named("Step 1")))
+  timed("fingerprint a ring of optionals with one list", () => {
+    check(Set.of(schema.fingerprints().values()).size == size, "the opposite ring")
+  })
+}
+
 fn aliases(size: Int) {
   var schema = Schema.new()
   for at in 0..size { schema.define("Alias {at}", :named("Alias {at + 1}")) }
@@ -205,6 +218,7 @@ fn main() {
   no_cycle(size)
   small_cycles(size)
   rings(size)
+  opposite_ring(size)
   aliases(size)
   nesting(size)
   loops_on_a_hub(size)
