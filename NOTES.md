@@ -27,9 +27,10 @@
 - Any width from 0 to 2^32 - 1 is accepted. A record may contain itself with no list or optional on
   the way, though no finite message fits it.
 - An undefined name or an alias loop is only an error for the types that reach it, and only when
-  they're asked about. `difference` reports one only if it meets it before a difference.
-- If a type reaches several such names, any one of them may be reported, and which one can depend on
-  what was asked earlier.
+  they're asked about. `difference` reports one only if it meets it before a difference, and if both
+  sides are broken at that place, it may report either.
+- If a type reaches several broken names, any one of them may be reported, and which one can depend
+  on what was asked earlier.
 - A field that only one side has is a difference at that field, and not at its record.
 - Of equally short paths, the one whose field names come first by their bytes is reported.
 - Defining a type again as it was isn't an edit, and rehashes nothing.

@@ -53,21 +53,61 @@ test/large.stet on one core, for a million types.
 |-|-|
 | Defining records of five fields | 1 s |
 | Fingerprinting them, in a chain with no cycle | 1 s |
-| Fingerprinting them, all on one tangled cycle | 5 s, and 1.5 GB |
-| Editing a type that refers into that cycle, and fingerprinting it again | 10 µs |
-| Finding a difference that's half a million steps away | 0.1 s |
+| Fingerprinting them, all on one tangled cycle | 7 s, and 1.6 GB |
+| Editing a type that refers into that cycle, and fingerprinting it again | 14 µs |
+| Asking for each in turn, on a cycle that reaches an undefined name | 0.4 s |
+| Finding a difference that's half a million steps away | 0.2 s |
 
-An edit to a type on a cycle rehashes the whole cycle, since all of it reaches the edit.
+An edit to a type on a cycle rehashes the whole cycle, since all of it reaches the edit. In the same
+way, a type that reaches a broken name is searched again only after an edit that it reaches.
 
 ## What's proved and what's tested
-It's proved that a refused definition changes nothing, that a fingerprint comes back from its bytes
-unchanged, and that `from_bytes` accepts eight bytes and no other number.
+The numbers are those of the rules in NOTES.md. Each proof is about calls that return: none says
+that a call ends or can't panic. Indexes and arithmetic are checked at run time where the compiler
+can't show that they're safe.
 
-The rest is only tested. Random schemas and edits are compared with a slow model that shares no code
-with the package (tests/model.tests), to check that:
-- order, aliases and unrolling never change a fingerprint, and a difference in structure does
-- fingerprints are those that FORMAT.md describes, after any edits
-- an edit neither changes nor rehashes a type that can't reach it
-- a path is the shortest one, and there's none only between types with the same structure.
+**1. The same structure gets the same fingerprint.** It's proved that a definition is stored with
+just its own fields, sorted by name, however they were declared. That aliases, unrolling and the
+order of definitions change nothing is only tested.
 
-Indexes and arithmetic are checked at run time where the compiler can't show that they're safe.
+**2. Every width and field name counts.** These stages are proved (format.stet):
+- A definition is stored with each of its kinds, widths and names intact.
+- What's hashed for a part is its kind, its whole width, and each child's whole name and identity,
+  or a mark for a link within its cycle. What's hashed for a cycle is each member's hash and links.
+- Two parts, or two cycles, that differ in any of those never hash the same bytes.
+
+Parts are only merged into a cycle's member if their hashes and links match it. That's checked on
+every call, and a mismatch would panic. The code that carries one stage's answers to the next
+(group.stet) is only tested, and so the rule as a whole is too.
+
+**3. An edit spares the types that can't reach it.** It's proved that if such a type has been
+fingerprinted, it gets the same fingerprint after a `define` or a `remove`, with nothing hashed
+again (proved.stet). For one that's first asked about after the edit, this is only tested.
+
+**4. Nothing out of date is used, and nothing else is hashed again.** It's proved that an edit
+changes no other definition, and discards the hashes of just the types that reach it. Defining a
+type as it was changes nothing, a hash that's kept is never replaced, and `fingerprint` and
+`fingerprints` return the ones that are kept. That a new hash equals a partner's from scratch is
+only tested. So is all that concerns broken names here: that `fingerprint` fails only for one that
+the type reaches, and that a remembered failure is forgotten once it's mended.
+
+**5. A path separates the types, and is the shortest.** It's proved that a reported path leads to
+just the `left` and `right` that come with it, that those differ, and that `difference` fails only
+if a path from one of the types meets a broken name (paths.stet). It's also proved that no shorter
+path separates them, and that none does if there's no difference, supposing that types which were
+hashed alike really are alike, since the walk skips those. That holds if either schema has hashed
+nothing, and otherwise rests on rule 2. Which of equally short paths is chosen, which name a failure
+gives, and a path's text are only tested.
+
+**6. Fingerprints never change.** The tags and the byte order are proved to be those in format.stet.
+The rest, including a cycle's standard order, is tested against FORMAT.md's examples, which a
+separate program worked out.
+
+It's also proved that a definition with no repeated field name is accepted, that a refused one
+changes nothing, that a fingerprint comes back from its bytes unchanged, and that `from_bytes`
+accepts eight bytes and no other number.
+
+The tests compare random schemas, edits and pairs of partners with a slow model that shares no code
+with the package (tests/model.tests). Others change each bit of a width and each byte of a name, and
+use very wide and very deep types. Speed is only tested: test/large.stet runs 100,000 types in
+awkward shapes, and fails if a step takes over about 30 s.
