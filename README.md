@@ -111,3 +111,6 @@ The tests compare random schemas, edits and pairs of partners with a slow model 
 with the package (tests/model.tests). Others change each bit of a width and each byte of a name, and
 use very wide and very deep types. Speed is only tested: test/large.stet runs 100,000 types in
 awkward shapes, and fails if a step takes over about 30 s.
+
+A program that imports the package proves a few of its claims again. slow/importer.sh checks that
+it can, so run that after you change a proof.

@@ -131,6 +131,7 @@ spec fn Spot.next_place(self, all: Definitions, done: Int, name: Str) -> Place {
 }
 
 proof fn name_leads(all: Definitions, spot: Spot, done: Int, name: Str) {
+  require name.size <= Size.max_items()
   require is_real(all, spot), 0 <= done <= spot.child_count()
   require every at in 0..done { spot.child_name(all, at) < name }
   require done == spot.child_count() or name <= spot.child_name(all, done)
@@ -152,6 +153,7 @@ proof fn next_name_leads(types: Types, pair: Pair, done: Int, name: Str) {
   spec theirs_left = done < pair.right.child_count()
   spec step = paths.step_of(pair.left.shape.kind, name)
 
+  require name.size <= Size.max_items()
   require is_reached(types, pair), have_same_names(types, pair, done)
   require not ours_left or name <= pair.left.child_name(types.ours, done)
   require not theirs_left or name <= pair.right.child_name(types.theirs, done)

@@ -79,6 +79,7 @@ proof fn first_steps_match(ours: Definitions, theirs: Definitions, pair: Pair, s
 }
 
 proof fn name_is_missing(all: Definitions, spot: Spot, name: Str) {
+  require name.size <= Size.max_items()
   require is_real(all, spot), every at in 0..spot.child_count() { spot.child_name(all, at) != name }
   require spot.shape.kind is :record | :choice or name == ""
   claim paths.child(all, spot.place(), paths.step_of(spot.shape.kind, name)) is :missing
