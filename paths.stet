@@ -117,3 +117,35 @@ pub spec fn are_identities_right(ours: Definitions, theirs: Definitions) -> Bool
     }
   }
 }
+
+// A claim says nothing where its supposition is false, so these two show that real schemas meet it.
+pub proof fn identities_are_right_if_none(ours: Definitions, theirs: Definitions) {
+  require (every entry in ours.entries { entry.state is not :current(_) })
+    or every entry in theirs.entries { entry.state is not :current(_) }
+  claim are_identities_right(ours, theirs)
+}
+
+// Scalars need no hash, so it's proved outright of them, however many aliases they have.
+pub proof fn identities_of_scalars_are_right(ours: Definitions, theirs: Definitions) {
+  require has_only_scalars(ours), has_only_scalars(theirs)
+  claim are_identities_right(ours, theirs)
+
+  prove every path: List<Step> { follow(ours, :missing, path) == :missing } by {
+    stays_missing(ours, path)
+  }
+
+  prove every path: List<Step> { follow(theirs, :missing, path) == :missing } by {
+    stays_missing(theirs, path)
+  }
+}
+
+// Each definition that's up to date stands for the scalar that its identity says.
+spec fn has_only_scalars(all: Definitions) -> Bool {
+  every id: Id {
+    if all.entries.get(id)?.state is some(:current(known)) {
+      known is :scalar(shape)
+        and place_of(all, id, 0) is :part(end, part)
+        and form_at(all, end, part) == :scalar(shape)
+    }
+  }
+}
