@@ -100,8 +100,8 @@ pub spec fn target_at(all: Definitions, id: Id, part: Int) -> Id? {
   all.entries[id].uses.get(mention)?.target
 }
 
-// Whether types that have been hashed to the same identity really have the same structure. That's
-// so if either schema has hashed nothing, and otherwise rests on the hashing, which isn't proved.
+// Whether types that have been hashed to the same identity really have the same structure, once
+// aliases are followed. In general that rests on the hashing, which isn't proved.
 pub spec fn are_identities_right(ours: Definitions, theirs: Definitions) -> Bool {
   opaque
 
@@ -111,7 +111,7 @@ pub spec fn are_identities_right(ours: Definitions, theirs: Definitions) -> Bool
           and theirs.entries.get(b)?.state is some(:current(second))
           and format.mark_of(first) == format.mark_of(second) {
         every path: List<Step> {
-          sight(ours, :part(a, 0), path) == sight(theirs, :part(b, 0), path)
+          sight(ours, place_of(ours, a, 0), path) == sight(theirs, place_of(theirs, b, 0), path)
         }
       }
     }
