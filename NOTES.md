@@ -17,7 +17,7 @@
 4. After any edits, a fingerprint is the one that a partner starting from scratch would get, and
    only the types that reach an edit were hashed again.
 5. A reported path really separates the two types, and no shorter one does. There's no path only if
-   they have the same structure.
+   they have the same structure, and neither reaches a broken name.
 6. A fingerprint is the same on every machine and in every release.
 
 ## Other rules

@@ -93,11 +93,14 @@ the type reaches, and that a remembered failure is forgotten once it's mended.
 
 **5. A path separates the types, and is the shortest.** It's proved that a reported path leads to
 just the `left` and `right` that come with it, that those differ, and that `difference` fails only
-if a path from one of the types meets a broken name (paths.stet). It's also proved that no shorter
-path separates them, and that none does if there's no difference, supposing that types which were
-hashed alike really are alike, since the walk skips those. That holds if either schema has hashed
-nothing, and otherwise rests on rule 2. Which of equally short paths is chosen, which name a failure
-gives, and a path's text are only tested.
+if a path from one of the types meets a broken name (paths.stet). The walk skips types that were
+hashed alike, so these proofs suppose that those really are alike, and reach no broken name:
+- No shorter path separates the two types, or meets a broken name.
+- If there's no difference, no path does either of those.
+
+The supposition is proved if either schema has hashed nothing, and is otherwise only tested, as
+rule 2 is. So are which of equally short paths is chosen, which name a failure gives, and a path's
+text.
 
 **6. Fingerprints never change.** The tags and the byte order are proved to be those in format.stet.
 The rest, including a cycle's standard order, is tested against FORMAT.md's examples, which a

@@ -10,7 +10,7 @@ import graph { UnionFind }
 import ./body { Body, Span }
 import ./definitions { Definitions, Id }
 import ./identity
-import ./paths { Place, Sight }
+import ./paths { Place, Sight, agree }
 import ./types { Kind, Shape, Unresolved }
 
 pub type Step =
@@ -297,10 +297,11 @@ pub spec fn Types.are_separated_by(self, found: Difference) -> Bool {
 }
 
 // Every shorter path leads to the same on both sides, or every path does if there's no difference.
+// None of those meets a broken name.
 pub spec fn Types.agree_short_of(self, found: Difference?) -> Bool {
   every path: List<Step> {
     (found is some(difference) and path.size >= difference.path.size)
-      or paths.sight(@ours, @left, path) == paths.sight(@theirs, @right, path)
+      or agree(@ours, @theirs, @left, @right, path)
   }
 }
 

@@ -20,6 +20,17 @@ pub spec fn sight(all: Definitions, from: Place, path: [Step]) -> Sight {
   }
 }
 
+// Whether a path shows the same from both places. Two broken names aren't known to be the same.
+pub spec fn agree(
+  ours: Definitions,
+  theirs: Definitions,
+  left: Place,
+  right: Place,
+  path: [Step],
+) -> Bool {
+  sight(ours, left, path) == sight(theirs, right, path) and sight(ours, left, path) is not :broken
+}
+
 pub spec fn follow(all: Definitions, from: Place, path: [Step]) -> Place {
   if path.is_empty() { from } else { follow(all, child(all, from, path[0]), path[1..]) }
 }
@@ -111,7 +122,7 @@ pub spec fn are_identities_right(ours: Definitions, theirs: Definitions) -> Bool
           and theirs.entries.get(b)?.state is some(:current(second))
           and format.mark_of(first) == format.mark_of(second) {
         every path: List<Step> {
-          sight(ours, place_of(ours, a, 0), path) == sight(theirs, place_of(theirs, b, 0), path)
+          agree(ours, theirs, place_of(ours, a, 0), place_of(theirs, b, 0), path)
         }
       }
     }

@@ -1,16 +1,6 @@
 // Why no shorter path was missed, though the walk skips the pairs that are joined already.
 part of difference
 
-spec fn agree(
-  ours: Definitions,
-  theirs: Definitions,
-  left: Place,
-  right: Place,
-  path: [Step],
-) -> Bool {
-  paths.sight(ours, left, path) == paths.sight(theirs, right, path)
-}
-
 spec fn all_agree(ours: Definitions, theirs: Definitions, pairs: [Pair], path: [Step]) -> Bool {
   every pair in pairs {
     agree(ours, theirs, pair.left.place(), pair.right.place(), path)
@@ -129,8 +119,9 @@ spec fn Walk.is_joined_soundly(self, ours: Definitions, theirs: Definitions) -> 
 spec fn Walk.sets_agree(self, ours: Definitions, theirs: Definitions, path: [Step]) -> Bool {
   every first, a in @numbers {
     every second, b in @numbers {
-      if @joined.smallest_in_set(a) == @joined.smallest_in_set(b) {
+      if a != b and @joined.smallest_in_set(a) == @joined.smallest_in_set(b) {
         sight_of(ours, theirs, first, path) == sight_of(ours, theirs, second, path)
+          and sight_of(ours, theirs, first, path) is not :broken
       }
     }
   }
