@@ -97,6 +97,7 @@ if a path from one of the types meets a broken name (paths.stet). The walk skips
 hashed alike, so these proofs suppose that those really are alike, and reach no broken name:
 - No shorter path separates the two types, or meets a broken name.
 - If there's no difference, no path does either of those.
+- A broken name never hides a difference that's fewer steps away.
 
 The supposition is proved if either schema has hashed nothing, and is otherwise only tested, as
 rule 2 is. So are which of equally short paths is chosen, which name a failure gives, and a path's

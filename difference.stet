@@ -71,7 +71,7 @@ pub fn between(ours: Definitions, our_id: Id, theirs: Definitions, their_id: Id)
     types.agree_short_of(result)
   }
 
-  claim if fails { types.have_broken_name() }
+  claim if fails { types.meet_broken_name_first() }
 
   var left = Side { all: ours }, right = Side { all: theirs }, walk = Walk {}
   proof broken_at(types, [])
@@ -121,6 +121,7 @@ pub fn between(ours: Definitions, our_id: Id, theirs: Definitions, their_id: Id)
       spec (queued, done) = (walk.pairs, our_fields.rest.start - pair.left.children.start)
       spec onward = pair.path + [paths.step_of(pair.left.shape.kind, name)]
       proof next_name_leads(types, pair, done, name)
+      proof nothing_is_shorter(types, walk.pairs, parent)
       proof broken_at(types, onward)
       ours_here = our_fields.take_named(name, edit left)
       theirs_here = their_fields.take_named(name, edit right)
@@ -128,7 +129,6 @@ pub fn between(ours: Definitions, our_id: Id, theirs: Definitions, their_id: Id)
         walk.offer(Pair { left: a, right: b, parent, name, path: proof_only(onward) }, ours, theirs)
         proof one_more_child(types, queued, walk.pairs, parent, done)
       } else {
-        proof nothing_is_shorter(types, walk.pairs, parent)
         path = walk.path_to(parent, name)
         return Difference { path, left: ours_here?.shape, right: theirs_here?.shape }
       }
@@ -307,9 +307,19 @@ pub spec fn Types.agree_short_of(self, found: Difference?) -> Bool {
 
 spec data Route { steps: List<Step> }
 
-pub spec fn Types.have_broken_name(self) -> Bool {
+// A path meets a broken name, and no shorter one shows a difference that could have been reported.
+pub spec fn Types.meet_broken_name_first(self) -> Bool {
   any route: Route {
-    paths.follow(@ours, @left, route.steps) is :broken
-      or paths.follow(@theirs, @right, route.steps) is :broken
+    @are_broken_at(route.steps) and @agree_before(route.steps.size)
+  }
+}
+
+spec fn Types.are_broken_at(self, path: [Step]) -> Bool {
+  paths.follow(@ours, @left, path) is :broken or paths.follow(@theirs, @right, path) is :broken
+}
+
+spec fn Types.agree_before(self, size: Int) -> Bool {
+  not paths.are_identities_right(@ours, @theirs) or every path: List<Step> {
+    path.size >= size or agree(@ours, @theirs, @left, @right, path)
   }
 }

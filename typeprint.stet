@@ -132,7 +132,7 @@ pub fn Schema.difference(self, name: Str, other: Schema, other_name: Str) -> Dif
     types.agree_short_of(result)
   }
 
-  claim if fails { types.have_broken_name() }
+  claim if fails { types.meet_broken_name_first() }
 
   ours = @definitions
   theirs = other.definitions

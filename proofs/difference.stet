@@ -49,10 +49,8 @@ proof fn place_of_target(all: Definitions, id: Id, part: u32, target: Id) {
 }
 
 proof fn broken_at(types: Types, path: [Step]) {
-  claim if paths.follow(types.ours, types.left, path) is :broken
-      or paths.follow(types.theirs, types.right, path) is :broken {
-    types.have_broken_name()
-  }
+  require types.agree_before(path.size)
+  claim if types.are_broken_at(path) { types.meet_broken_name_first() }
 }
 
 // Whether a spot says what its part does.
