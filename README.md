@@ -103,9 +103,9 @@ The supposition is proved if either schema has hashed nothing, and is otherwise 
 rule 2 is. So are which of equally short paths is chosen, which name a failure gives, and a path's
 text.
 
-**6. Fingerprints never change.** The tags and the byte order are proved to be those in format.stet.
-The rest, including a cycle's standard order, is tested against FORMAT.md's examples, which a
-separate program worked out.
+**6. Fingerprints never change.** The tags and the byte order are proved to be those in format.stet,
+and `bytes()` to give the hash's first eight bytes in order. The rest, including a cycle's standard
+order, is tested against FORMAT.md's examples, which a separate program worked out.
 
 It's also proved that a definition with no repeated field name is accepted, that a refused one
 changes nothing, that a fingerprint comes back from its bytes unchanged, and that `from_bytes`

@@ -18,7 +18,11 @@ pub spec fn is_of(found: Fingerprint, identity: Identity) -> Bool {
 }
 
 // The bytes to send. They're in the same order as the digits of the fingerprint's text.
-pub fn Fingerprint.bytes(self) -> [u8; 8] { @value.be_bytes() }
+pub fn Fingerprint.bytes(self) -> [u8; 8] {
+  claim big_endian(result) == @value
+
+  @value.be_bytes()
+}
 
 // Returns none unless there are exactly eight bytes.
 pub fn Fingerprint.from_bytes(bytes: [u8]) -> Fingerprint? {
