@@ -24,3 +24,15 @@ test "a name can be used once in each record" {
   repeated: Type = :list(:record([("a", :text), ("b", :text), ("a", :text)]))
   expect flatten(repeated) fails DuplicateField { name: "a" }
 }
+
+test "a refusal names a field that's really repeated" {
+  names = List.filled_by(4, _ => "{each("a", "b", "c", "d")}")
+  fields = names.map(name => (name, Type.text))
+  whole: Type = if each(true, false) { :record(fields) } else { :choice(fields) }
+  _ = flatten(:record([("inner", whole)])) catch DuplicateField { name } {
+    expect names.count(other => other == name) > 1
+    return
+  }
+
+  expect Set.of(names).size == names.size
+}
