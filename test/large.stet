@@ -117,6 +117,19 @@ fn opposite_ring(size: Int) {
   })
 }
 
+// Each comparison would go all the way round, if types that were hashed alike weren't skipped.
+fn partners(size: Int) {
+  var ours = Schema.new(), theirs = Schema.new()
+  define_ring(edit ours, "Ours", size, size)
+  define_ring(edit theirs, "Theirs", size, size)
+  check(ours.fingerprint("Ours 0") == theirs.fingerprint("Theirs 0"), "partners' rings")
+  timed("compare each type of a hashed ring with a partner's", () => {
+    for at in 0..size {
+      check(ours.difference("Ours {at}", theirs, "Theirs {at}") is none, "partners' types")
+    }
+  })
+}
+
 fn aliases(size: Int) {
   var schema = Schema.new()
   for at in 0..size { schema.define("Alias {at}", :named("Alias {at + 1}")) }
@@ -219,6 +232,7 @@ fn main() {
   small_cycles(size)
   rings(size)
   opposite_ring(size)
+  partners(size)
   aliases(size)
   nesting(size)
   loops_on_a_hub(size)
