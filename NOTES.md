@@ -6,7 +6,13 @@
   names. Partners whose fields travel by position have to put the position in the name, as in
   `"02 amount"`, or they could agree on a fingerprint and still misread each other.
 - **What counts toward a path's length?** Every step does: a field, a case, a list's or an array's
-  item, and an optional's content. An alias doesn't.
+  item, and an optional's content. An alias doesn't. So `b.c` is reported before `a[][]`, which
+  would win if only fields counted.
+- **Will callers load types on demand, one missing name at a time?** It's taken that they won't.
+  Each such edit is reached by all that was waiting for it, so asking after each is quadratic. The
+  alternative is a call that lists every missing name, or a search that resumes where it stopped.
+- **Should a path's text quote odd field names?** It doesn't, so a field `a.b` reads the same as a
+  field `b` inside `a`. The Difference's `path` tells them apart.
 
 ## Rules that must always hold
 1. Two types with the same structure get the same fingerprint, whatever order they were declared
@@ -24,6 +30,7 @@
 - Field names and type names are compared byte for byte, with no folding of case or Unicode. Any
   text is a name, even an empty one, so read a Difference's `path` and not its text if names may
   contain `.`, `[]` or `?`.
+- `define` panics if one definition's field names add up to 4 GiB or more.
 - Any width from 0 to 2^32 - 1 is accepted. A record may contain itself with no list or optional on
   the way, though no finite message fits it.
 - An undefined name or an alias loop is only an error for the types that reach it, and only when

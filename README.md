@@ -46,8 +46,8 @@ about 2^32 tries, so it's a checksum and not a signature. FORMAT.md says how to 
 fingerprints in another language.
 
 ## Speed
-The work grows nearly in step with the number of parts, and nothing recurses. These times are from
-test/large.stet on one core, for a million types.
+A call's work grows nearly in step with the number of parts, and nothing recurses. These times are
+from test/large.stet on one core, for a million types.
 
 | Work | Time |
 |-|-|
@@ -59,7 +59,12 @@ test/large.stet on one core, for a million types.
 | Finding a difference that's half a million steps away | 0.2 s |
 
 An edit to a type on a cycle rehashes the whole cycle, since all of it reaches the edit. In the same
-way, a type that reaches a broken name is searched again only after an edit that it reaches.
+way, a type that reaches a broken name is searched again after each edit that it reaches. **So
+define all that you can before you ask.** A loader that asks, defines the one missing name and asks
+again is quadratic, and takes 9 s for a record that mentions 20,000 types.
+
+A schema keeps room for the most names that it has ever held, and `fingerprints()` looks through all
+of it.
 
 ## What's proved and what's tested
 The numbers are those of the rules in NOTES.md. Each proof is about calls that return: none says

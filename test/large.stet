@@ -214,7 +214,8 @@ fn broken_names(size: Int) {
   check(schema.hashed_count() == size + 2, "what a broken name rehashes")
 }
 
-// A loader may ask for each type as it arrives, while the next is still missing.
+// A loader may ask for each type as it arrives, while the next is still missing. This is only quick
+// because the missing name's field sorts first. The other way round it's quadratic (NOTES.md).
 fn arrivals(size: Int) {
   var schema = Schema.new()
   timed("ask for each type before the next is defined", () => {
