@@ -269,7 +269,6 @@ fn Side.meaning(edit self, start: Id) -> Id fails Unresolved {
     if not passed.add(id) { fail :alias_loop(@all.entries[id].name) }
     spec last = id
     id = @meanings.get(id) else @all.entries[id].uses[mention].target
-    proof paths.meaning_of_each(@all, id)
     proof passes_alias(@all, passed, last, id)
   }
 

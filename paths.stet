@@ -141,11 +141,11 @@ pub proof fn identities_of_scalars_are_right(ours: Definitions, theirs: Definiti
   require has_only_scalars(ours), has_only_scalars(theirs)
   claim are_identities_right(ours, theirs)
 
-  prove every path: List<Step> { follow(ours, :missing, path) == :missing } by {
+  // Any step from a scalar leads nowhere, on either side.
+  prove every path: List<Step> {
+    follow(ours, :missing, path) == :missing and follow(theirs, :missing, path) == :missing
+  } by {
     stays_missing(ours, path)
-  }
-
-  prove every path: List<Step> { follow(theirs, :missing, path) == :missing } by {
     stays_missing(theirs, path)
   }
 }

@@ -167,5 +167,5 @@ proof fn next_name_leads(types: Types, pair: Pair, done: Int, name: Str) {
   name_leads(types.ours, pair.left, done, name)
   name_leads(types.theirs, pair.right, done, name)
   paths.follows_one_more(types.ours, types.left, pair.path, step)
-  paths.follows_one_more(types.theirs, types.right, pair.path, step)
+  paths.follows_one_more(types.theirs, types.right, pair.path, step)  // So it is on their side.
 }

@@ -14,6 +14,7 @@ proof fn child_reads_back(a: Child, after_a: [u8], b: Child, after_b: [u8]) {
   require a.name.size < 1 << 32, b.name.size < 1 << 32
   claim if child_bytes(a) + after_a == child_bytes(b) + after_b { a == b and after_a == after_b }
 
+  // The size says where the name ends, which leaves the mark.
   mark_reads_back(a.mark, after_a, b.mark, after_b)
 }
 

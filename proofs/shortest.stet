@@ -64,7 +64,7 @@ proof fn first_steps_match(ours: Definitions, theirs: Definitions, pair: Pair, s
   } else {
     // A name that one side lacks, the other lacks too.
     name_is_missing(ours, left, name)
-    name_is_missing(theirs, right, name)
+    name_is_missing(theirs, right, name)  // The same goes for their side.
   }
 }
 
@@ -208,12 +208,6 @@ spec fn is_searched_to(types: Types, pairs: [Pair], done: Int) -> Bool {
     and (done == pairs.size or every pair in pairs { pair.path.size <= pairs[done].path.size + 1 })
 }
 
-proof fn covered_to_depth(types: Types, pairs: [Pair], depth: Int, left: Place, right: Place) {
-  require covers(types.ours, types.theirs, pairs, left, right),
-    every pair in pairs { pair.path.size <= depth }
-  claim is_covered(types, pairs, depth, left, right)
-}
-
 proof fn stays_covered(
   types: Types,
   pairs: [Pair],
@@ -247,7 +241,6 @@ proof fn one_more_child(types: Types, pairs: [Pair], more: [Pair], parent: Int, 
 
   claim is_searched_to(types, more, parent) and covers_children(types, more, pair, done + 1)
 
-  covered_to_depth(types, more, pair.path.size + 1, left, right)
   stays_covered(types, pairs, more, 0, types.left, types.right)
 }
 
