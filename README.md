@@ -99,7 +99,7 @@ the type reaches, and that a remembered failure is forgotten once it's mended.
 **5. A path separates the types, and is the shortest.** It's proved that a reported path leads to
 just the `left` and `right` that come with it, that those differ, and that `difference` fails only
 if a path from one of the types meets a broken name (paths.stet). The walk skips types that were
-hashed alike, so these proofs suppose that those really are alike, and reach no broken name:
+hashed alike, so the next three proofs suppose that those are alike, and reach no broken name:
 - No shorter path separates the two types, or meets a broken name.
 - If there's no difference, no path does either of those.
 - A broken name never hides a difference that's fewer steps away.
