@@ -1,22 +1,12 @@
 # Notes
 
 ## Open questions
-- **Does "declaration order" include the order of a record's fields?** It's taken to, so fields and
-  cases are matched by name, and reordering them keeps the fingerprint. That suits formats that send
-  names. Partners whose fields travel by position have to put the position in the name, as in
-  `"02 amount"`, or they could agree on a fingerprint and still misread each other.
-- **What counts toward a path's length?** Every step does: a field, a case, a list's or an array's
-  item, and an optional's content. An alias doesn't. So `b.c` is reported before `a[][]`, which
-  would win if only fields counted.
-- **Will callers load types on demand, one missing name at a time?** It's taken that they won't.
-  Each such edit is reached by all that was waiting for it, so asking after each is quadratic. The
-  alternative is a call that lists every missing name, or a search that resumes where it stopped.
-- **Should a path's text quote odd field names?** It doesn't, so a field `a.b` reads the same as a
-  field `b` inside `a`. The Difference's `path` tells them apart.
+None.
 
 ## Rules that must always hold
 1. Two types with the same structure get the same fingerprint, whatever order they were declared
-   in, whatever aliases they go through, and however far either is unrolled.
+   in, whatever aliases they go through, and however far either is unrolled. The order of fields and
+   cases is part of declaration order.
 2. If a field's name or a width differs anywhere that a type can reach, its fingerprint differs,
    short of a collision in 64 bits.
 3. Editing one type never changes the fingerprint of a type that can't reach it.
@@ -25,19 +15,34 @@
 5. A reported path really separates the two types, and no shorter one does. There's no path only if
    they have the same structure, and neither reaches a broken name.
 6. A fingerprint is the same on every machine and in every release.
+7. A type's list of broken names has every one that the type reaches, and no other. It depends only
+   on the definitions as they now stand, and never on their order, on earlier edits or on what was
+   asked before.
+8. A type has a fingerprint exactly when its list is empty, and otherwise the failure is one of the
+   list's entries. The same goes for `fingerprints` and the whole schema's list.
 
 ## Other rules
 - Field names and type names are compared byte for byte, with no folding of case or Unicode. Any
-  text is a name, even an empty one, so read a Difference's `path` and not its text if names may
-  contain `.`, `[]` or `?`.
+  text is a name, even an empty one.
+- A path's text doesn't quote odd names, so a field `a.b` reads the same as a field `b` inside `a`.
+  Read a Difference's `path` and not its text if names may contain `.`, `[]` or `?`.
+- Every step counts toward a path's length: a field, a case, a list's or an array's item, and an
+  optional's content. An alias doesn't. So `b.c` is reported before `a[][]`.
 - `define` panics if one definition's field names add up to 4 GiB or more.
 - Any width from 0 to 2^32 - 1 is accepted. A record may contain itself with no list or optional on
   the way, though no finite message fits it.
 - An undefined name or an alias loop is only an error for the types that reach it, and only when
   they're asked about. `difference` reports one only if it meets it before a difference, and if both
   sides are broken at that place, it may report either.
-- If a type reaches several broken names, any one of them may be reported, and which one can depend
-  on what was asked earlier.
+- A call that could fail for several broken names may give any one of them, and which one may depend
+  on earlier calls.
+- A name is broken if it's undefined or is on an alias loop. An alias that merely leads to a broken
+  name isn't broken itself. An undefined name's list is just that name.
+- The whole schema's list has what any current definition reaches. It doesn't have a name that was
+  only asked about, or one that no definition mentions any more.
+- A list has each name once, and is sorted by the names' bytes, whichever way each is broken.
+- Asking for a list never fails, hashes nothing and discards no hash. Its time grows nearly in step
+  with what it covers, however deep or tangled that is.
 - A field that only one side has is a difference at that field, and not at its record.
 - Of equally short paths, the one whose field names come first by their bytes is reported.
 - Defining a type again as it was isn't an edit, and rehashes nothing.
