@@ -7,6 +7,7 @@
 pub module
 
 import ./body
+import ./broken
 import ./definitions { Definitions }
 import ./difference
 import ./fingerprint
@@ -111,6 +112,14 @@ pub fn Schema.fingerprints(edit self) -> Map<Text, Fingerprint> fails Unresolved
   }
 
   all
+}
+
+// Lists each name that the type reaches and that's undefined or on an alias loop, in the order of
+// the names' bytes. An undefined name reaches just itself. The type has a fingerprint exactly when
+// the list is empty. Each call searches all that the type reaches, so mend all that's listed before
+// asking again.
+pub fn Schema.broken_names(self, name: Str) -> List<Unresolved> {
+  broken.of_type(@definitions, name)
 }
 
 // Returns the shortest path that separates a type here from one in `other`, which may be this same

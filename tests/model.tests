@@ -245,3 +245,15 @@ pub fn is_problem_of(definitions: Definitions, name: Str, problem: Unresolved) -
     :alias_loop(other) => reached.has(other) and is_alias_loop(definitions, other)
   }
 }
+
+// The broken names that any of these types reach, each once, in the order of their bytes.
+pub fn broken_names(definitions: Definitions, starts: [Text]) -> List<Unresolved> {
+  var reached = Set<Text>(), broken = List<Unresolved>()
+  for start in starts { reached.add_all(names_reached(definitions, start)) }
+  for name in reached.keys().sorted() {
+    if not definitions.has(name) { broken.push(:undefined(name)) }
+    if is_alias_loop(definitions, name) { broken.push(:alias_loop(name)) }
+  }
+
+  broken
+}
