@@ -11,6 +11,11 @@ pub fn of_type(all: Definitions, name: Str) -> List<Unresolved> {
   reached_from(all, [id])
 }
 
+// This goes through the names and not the entries, since any number of those may be vacant.
+pub fn of_schema(all: Definitions) -> List<Unresolved> {
+  reached_from(all, all.ids.values().filter(id => all.entries[id].body is not none))
+}
+
 fn reached_from(all: Definitions, starts: [Id]) -> List<Unresolved> {
   reached = graph.reachable(starts, id => all.entries[id].uses.map(use => use.target)).into_list()
   looped = alias_loops(all, reached)

@@ -122,6 +122,9 @@ pub fn Schema.broken_names(self, name: Str) -> List<Unresolved> {
   broken.of_type(@definitions, name)
 }
 
+// The same for all that any definition reaches. It's empty exactly when `fingerprints` succeeds.
+pub fn Schema.all_broken_names(self) -> List<Unresolved> { broken.of_schema(@definitions) }
+
 // Returns the shortest path that separates a type here from one in `other`, which may be this same
 // schema, or none if they have the same structure. Of equally short paths it picks the first by the
 // bytes of its field names. It fails if it meets a broken name before it finds a difference.

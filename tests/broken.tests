@@ -26,6 +26,7 @@ fn unfinished_fares() -> Schema {
 test "lists follow a schema as it's loaded, and as a type is removed" {
   var schema = unfinished_fares()
   expect schema.broken_names(each("Fare", "Rule")) == undefined(["Carrier", "Money", "Tax"])
+  expect schema.all_broken_names() == undefined(["Carrier", "Money", "Tax"])
   expect schema.hashed_count() == 0
 
   schema.define("Money", :record([("currency", :named("Currency")), ("units", :signed(64))]))
@@ -39,11 +40,13 @@ test "lists follow a schema as it's loaded, and as a type is removed" {
     expect schema.broken_names(name).is_empty()
   }
 
+  expect schema.all_broken_names().is_empty()
   before = schema.fingerprints()
   expect schema.hashed_count() == 6
 
   expect schema.remove("Money")
   expect schema.broken_names("Fare") == undefined(["Money"])
+  expect schema.all_broken_names() == undefined(["Money"])
   expect schema.broken_names("Currency").is_empty()
   expect schema.fingerprint("Currency") == before["Currency"] and schema.hashed_count() == 6
 }
@@ -67,6 +70,7 @@ test "a loop's aliases are listed, and not those that lead to a broken name" {
       == [:alias_loop("A"), :undefined("B"), :alias_loop("C"), :undefined("a")]
     expect schema.broken_names("X") == [:alias_loop("A"), :alias_loop("C")]
     expect schema.broken_names("Y") == undefined(["B"])
+    expect schema.all_broken_names() == schema.broken_names("Top")
     if unasked.is_empty() { return }
 
     at = order % unasked.size
@@ -79,13 +83,20 @@ test "a name that's only asked about, or is no longer mentioned, is in no list b
   var schema = Schema.new()
   expect schema.fingerprint("Nope") fails :undefined("Nope")
   expect schema.broken_names("Nope") == undefined(["Nope"])
+  expect schema.all_broken_names().is_empty()
 
   schema.define("Leg", :list(:named("Airprot")))
   expect schema.broken_names(each("Leg", "Airprot")) == undefined(["Airprot"])
+  expect schema.all_broken_names() == undefined(["Airprot"])
 
   schema.define("Leg", :list(:chars(3)))
   expect schema.broken_names("Leg").is_empty()
   expect schema.broken_names("Airprot") == undefined(["Airprot"])
+  expect schema.all_broken_names().is_empty()
+
+  schema.define("Leg", :list(:named("Airprot")))
+  expect schema.remove("Leg")
+  expect schema.all_broken_names().is_empty()
 }
 
 // These are in the order of their bytes. UTF-16 would put the last two the other way round.
@@ -95,9 +106,11 @@ test "a list is sorted by bytes" {
   var schema = Schema.new()
   schema.define("Top", :record(List.filled_by(names.size, at => ("{9 - at}", :named(names[at])))))
   expect schema.broken_names("Top") == undefined(names)
+  expect schema.all_broken_names() == undefined(names)
 }
 
 fn expect_right_lists(schema: Schema, definitions: Definitions, asked: [Text]) {
+  expect schema.all_broken_names() == model.broken_names(definitions, definitions.keys())
   for name in asked {
     expect schema.broken_names(name) == model.broken_names(definitions, [name])
   }
@@ -106,6 +119,16 @@ fn expect_right_lists(schema: Schema, definitions: Definitions, asked: [Text]) {
 fn expect_fingerprint_agrees(edit schema: Schema, name: Str) {
   listed = schema.broken_names(name)
   _ = schema.fingerprint(name) catch problem {
+    expect listed.has(problem)
+    return
+  }
+
+  expect listed.is_empty()
+}
+
+fn expect_fingerprints_agree(edit schema: Schema) {
+  listed = schema.all_broken_names()
+  _ = schema.fingerprints() catch problem {
     expect listed.has(problem)
     return
   }
@@ -142,6 +165,41 @@ test "after any edits and calls, lists are the model's, and fingerprints agree" 
       expect_fingerprint_agrees(edit schema, samples.pick(edit rng, used))
     }
 
+    if rng.chance(0.2) { expect_fingerprints_agree(edit schema) }
     expect_right_lists(schema, definitions, used)
+  }
+}
+
+const three_names: List<Text> = ["A", "B", "C"]
+
+// A name may be undefined, a scalar, an alias for any of the three, or a record of any two.
+fn small_definitions() -> List<Type?> {
+  var all: List<Type?> = [none, Type.text]
+  for first in three_names {
+    all.push(Type.named(first))
+    for second in three_names {
+      all.push(Type.record([("a", :named(first)), ("b", :named(second))]))
+    }
+  }
+
+  all
+}
+
+test "the same holds of every small schema, and after every edit to one of its names" {
+  options = small_definitions()
+  var definitions = Definitions()
+  for name in three_names {
+    if options[each(0..options.size)] is some(whole) { definitions[name] = whole }
+  }
+
+  var schema = samples.schema_of(definitions)
+  for name in three_names { expect_fingerprint_agrees(edit schema, name) }
+  expect_right_lists(schema, definitions, three_names)
+
+  for option in options {
+    var edited = copy schema
+    if option is some(whole) { edited.define("B", whole) } else { _ = edited.remove("B") }
+    expect_fingerprints_agree(edit edited)
+    for name in three_names { expect_fingerprint_agrees(edit edited, name) }
   }
 }
