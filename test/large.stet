@@ -215,7 +215,7 @@ fn broken_names(size: Int) {
 }
 
 // A loader may ask for each type as it arrives, while the next is still missing. This is only quick
-// because the missing name's field sorts first. The other way round it's quadratic (NOTES.md).
+// because the missing name's field sorts first. The other way round it's quadratic (README.md).
 fn arrivals(size: Int) {
   var schema = Schema.new()
   timed("ask for each type before the next is defined", () => {
@@ -224,6 +224,97 @@ fn arrivals(size: Int) {
       check(problem_of(edit schema, "Fare {at}") == :undefined("Fare {at + 1}"), "an arrival")
     }
   })
+}
+
+fn listed_tangle(size: Int) {
+  var rng = random.new(3), schema = Schema.new()
+  for at in 0..size {
+    schema.define("Fare {at}", fare(at, at + 1, rng.below(size)))
+  }
+
+  missing: List<Unresolved> = [:undefined("Fare {size}")]
+  timed("list the broken names of a type on a tangled cycle", () => {
+    check(schema.broken_names("Fare 0") == missing, "a tangled type's list")
+  })
+
+  timed("list those of the whole schema", () => {
+    check(schema.all_broken_names() == missing, "a tangled schema's list")
+  })
+
+  schema.define("Leg", :list(:named("Airport")))
+  timed("as many lists for a small type beside it", () => {
+    for _ in 0..size {
+      check(schema.broken_names("Leg") == [:undefined("Airport")], "a small type")
+    }
+  })
+
+  for at in 0..size { check(schema.remove("Fare {at}"), "a removal") }
+  timed("as many for the whole schema, once the cycle is gone", () => {
+    for _ in 0..size {
+      check(schema.all_broken_names() == [:undefined("Airport")], "what's left")
+    }
+  })
+}
+
+// The first half of the aliases lead to the second half, which are a loop.
+fn listed_aliases(size: Int) {
+  var schema = Schema.new()
+  half = size / 2
+  for at in 0..size - 1 { schema.define("Alias {at}", :named("Alias {at + 1}")) }
+  schema.define("Wide", :record(List<Field>.filled_by(size, at => ("{at}", :named("Alias {at}")))))
+  last = "Alias {size - 1}"
+  timed("list the end of a long chain of aliases", () => {
+    check(schema.broken_names("Wide") == [:undefined(last)], "a chain's end")
+    check(schema.all_broken_names() == [:undefined(last)], "a chain's end")
+  })
+
+  schema.define(last, :named("Alias {half}"))
+  names = List.filled_by(size - half, at => "Alias {half + at}").sorted()
+  looped = names.map(name => Unresolved.alias_loop(name))
+  timed("list a long alias loop at the end of such a chain", () => {
+    check(schema.broken_names("Wide") == looped, "a long loop")
+    check(schema.all_broken_names() == looped, "a long loop")
+  })
+}
+
+fn fetch(name: Str) -> Type {
+  number = name.strip_prefix("T") else return :chars(3)
+  :record([("back", :optional(:named("Root"))), ("code", :named("U{number}"))])
+}
+
+// Defines all that Root's list has until it's empty, and returns the lists.
+fn load_root(width: Int) -> List<List<Unresolved>> {
+  var schema = Schema.new(), lists = List<List<Unresolved>>()
+  schema.define("Root", :record(List<Field>.filled_by(width, at => ("{at}", :named("T{at}")))))
+  while lists.last()?.size != 0 {
+    listed = schema.broken_names("Root")
+    for problem in listed {
+      :undefined(name) = problem else fail problem
+      schema.define(name, fetch(name))
+    }
+
+    lists.push(listed)
+  }
+
+  check(schema.hashed_count() == 0, "what a list hashes")
+  _ = schema.fingerprint("Root")
+  lists
+}
+
+fn loader(size: Int) {
+  timed("load a wide record by levels, and fingerprint it", () => {
+    check(load_root(size / 2).map(list => list.size) == [size / 2, size / 2, 0], "the levels")
+  })
+
+  // This size and its time limit are the owner's.
+  start = Clock.monotonic()
+  lists = load_root(40_000)
+  if Clock.monotonic() - start >= 10s { fail TooSlow { about: "a record of 40,000 fields" } }
+  check(lists.map(list => list.size) == [40_000, 40_000, 0], "the levels")
+  check(
+    lists[0][..4] == [:undefined("T0"), :undefined("T1"), :undefined("T10"), :undefined("T100")],
+    "the first level's order",
+  )
 }
 
 fn main() {
@@ -240,4 +331,7 @@ fn main() {
   published_ring()
   broken_names(size)
   arrivals(size)
+  listed_tangle(size)
+  listed_aliases(size)
+  loader(size)
 }
