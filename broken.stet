@@ -2,8 +2,11 @@
 //
 // It reads only the definitions, and not what a refresh has remembered of them, so a list can't
 // depend on earlier calls. It keeps its marks in sets, so what it doesn't reach costs nothing.
+part proofs/broken
+
 import graph
 import ./definitions { Definitions, Id }
+import ./paths
 import ./types { Unresolved }
 
 pub fn of_type(all: Definitions, name: Str) -> List<Unresolved> {
@@ -29,17 +32,40 @@ fn reached_from(all: Definitions, starts: [Id]) -> List<Unresolved> {
 // A walk stops at an alias that has been passed, so each is followed only once. If it was passed on
 // this same walk, then it and those after it are a loop.
 fn alias_loops(all: Definitions, starts: [Id]) -> Set<Id> {
+  claim every id in result { is_on_loop(all, id) }
+  claim every id in starts {
+    if is_on_loop(all, id) { result.has(id) }
+  }
+
   var passed = Set<Id>(), looped = Set<Id>()
-  for start in starts {
+  for done, start in starts {
+    invariant are_finished(all, passed, passed.size)
+    invariant every other in starts[..done] { is_finished(all, passed, passed.size, other) }
+    invariant every other: Id {
+      looped.has(other) == (passed.has(other) and is_on_loop(all, other))
+    }
+
+    spec earlier = passed
     first = passed.size
     var id = start
     while alias_target(all, id) is some(next) and not passed.has(id) {
+      invariant is_walk(all, passed, first, id) and (id == start or passed.has(start))
+      invariant every other: Id { earlier.has(other) == is_among(passed, 0, first, other) }
+
       passed.add(id)
       id = next
     }
 
+    proof walk_finds_loop(all, passed, first, id)
+    spec known = looped
     if passed.position(id) is some(met) and met >= first {
-      for at in met..passed.size { looped.add(passed.key_at(at)) }
+      for at in met..passed.size {
+        invariant every other: Id {
+          looped.has(other) == (known.has(other) or is_among(passed, met, at, other))
+        }
+
+        looped.add(passed.key_at(at))
+      }
     }
   }
 
@@ -48,7 +74,27 @@ fn alias_loops(all: Definitions, starts: [Id]) -> Set<Id> {
 
 // Returns none for a name that's undefined, or isn't an alias.
 fn alias_target(all: Definitions, id: Id) -> Id? {
+  claim result == paths.target_at(all, id, 0)
+
   body = try all.entries[id].body
   :reference(mention) = body.parts[0].form else return none
   all.entries[id].uses[mention].target
+}
+
+// Whether a name leads back to itself through one or more aliases.
+spec fn is_on_loop(all: Definitions, id: Id) -> Bool {
+  opaque
+
+  any steps: Steps {
+    steps.count > 0 and after_aliases(all, id, steps.count) == id
+  }
+}
+
+spec data Steps { count: Int }
+
+spec fn after_aliases(all: Definitions, id: Id, steps: Int) -> Id? {
+  decreases steps
+
+  if steps <= 0 { return id }
+  after_aliases(all, try paths.target_at(all, id, 0), steps - 1)
 }
