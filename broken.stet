@@ -5,7 +5,7 @@
 part proofs/broken
 
 import graph
-import ./definitions { Definitions, Id }
+import ./definitions { Definitions, Entry, Id }
 import ./paths
 import ./types { Unresolved }
 
@@ -20,11 +20,29 @@ pub fn of_schema(all: Definitions) -> List<Unresolved> {
 }
 
 fn reached_from(all: Definitions, starts: [Id]) -> List<Unresolved> {
-  reached = graph.reachable(starts, id => all.entries[id].uses.map(use => use.target)).into_list()
+  reached = search(all.entries, starts)
   looped = alias_loops(all, reached)
   var culprits = reached.filter(id => all.entries[id].body is none or looped.has(id))
   culprits.sort_with((a, b) => all.entries[a].name < all.entries[b].name)
   culprits.map(id => all.problem(id))
+}
+
+// Returns the starts and all that they depend on, each once.
+fn search(entries: [Entry], starts: [Id]) -> List<Id> {
+  claim every id: Id { result.has(id) == is_reached(entries, starts, id) }
+  claim every second in 0..result.size {
+    every first in 0..second { result[first] != result[second] }
+  }
+
+  reached = graph.reachable(starts, id => targets(entries, id)).into_list()
+  proof search_is_exact(entries, starts, reached)
+  reached
+}
+
+fn targets(entries: [Entry], user: Id) -> List<Id> {
+  claim every id: Id { result.has(id) == mentions(entries, user, id) }
+
+  entries[user].uses.map(use => use.target)
 }
 
 // Returns every name on the alias loops that these lead to through nothing but aliases.
@@ -79,6 +97,10 @@ fn alias_target(all: Definitions, id: Id) -> Id? {
   body = try all.entries[id].body
   :reference(mention) = body.parts[0].form else return none
   all.entries[id].uses[mention].target
+}
+
+spec fn is_reached(entries: [Entry], starts: [Id], id: Id) -> Bool {
+  any start in starts { definitions.depends_on(entries, start, id) }
 }
 
 // Whether a name leads back to itself through one or more aliases.

@@ -85,7 +85,7 @@ spec fn leads_to(entries: [Entry], from: Int, to: Int, steps: Int) -> Bool {
       and any use in entries[from].uses { leads_to(entries, use.target, to, steps - 1) })
 }
 
-spec fn depends_on(entries: [Entry], from: Int, to: Int) -> Bool {
+pub spec fn depends_on(entries: [Entry], from: Int, to: Int) -> Bool {
   opaque
 
   any steps: Steps {
@@ -98,7 +98,7 @@ proof fn depends_by(entries: [Entry], from: Int, to: Int, steps: Steps) {
   claim depends_on(entries, from, to)
 }
 
-proof fn depends_on_itself(entries: [Entry], id: Int) { claim depends_on(entries, id, id) }
+pub proof fn depends_on_itself(entries: [Entry], id: Int) { claim depends_on(entries, id, id) }
 
 proof fn one_step_further(entries: [Entry], user: Int, next: Int, to: Int) {
   require 0 <= user < entries.size and any use in entries[user].uses { use.target == next }
@@ -111,6 +111,66 @@ proof fn one_step_further(entries: [Entry], user: Int, next: Int, to: Int) {
     }
   } by {
     depends_by(entries, user, to, Steps { count: steps.count + 1 })
+  }
+}
+
+proof fn leads_on(entries: [Entry], from: Int, user: Int, next: Int, steps: Int) {
+  require 0 <= user < entries.size and any use in entries[user].uses { use.target == next }
+  require steps >= 0 and leads_to(entries, from, user, steps)
+  decreases steps
+  claim leads_to(entries, from, next, steps + 1)
+
+  if from != user
+      and entries[from].uses.first_where(use => leads_to(entries, use.target, user, steps - 1))
+        is some(use) {
+    leads_on(entries, use.target, user, next, steps - 1)
+  }
+}
+
+pub proof fn depends_on_next(entries: [Entry], from: Int, user: Int, next: Int) {
+  require 0 <= user < entries.size and any use in entries[user].uses { use.target == next }
+  require depends_on(entries, from, user)
+  claim depends_on(entries, from, next)
+
+  prove every steps: Steps {
+    if steps.count >= 0 and leads_to(entries, from, user, steps.count) {
+      depends_on(entries, from, next)
+    }
+  } by {
+    leads_on(entries, from, user, next, steps.count)
+    depends_by(entries, from, next, Steps { count: steps.count + 1 })
+  }
+}
+
+// Whatever one of these refers to is among them too.
+pub spec fn have_their_targets(entries: [Entry], ids: [Id]) -> Bool {
+  every id in ids {
+    if id < entries.size {
+      every use in entries[id].uses { ids.has(use.target) }
+    }
+  }
+}
+
+proof fn leads_within(entries: [Entry], ids: [Id], from: Id, to: Id, steps: Int) {
+  require have_their_targets(entries, ids), ids.has(from), leads_to(entries, from, to, steps)
+  decreases steps
+  claim ids.has(to)
+
+  if from != to
+      and entries[from].uses.first_where(use => leads_to(entries, use.target, to, steps - 1))
+        is some(use) {
+    leads_within(entries, ids, use.target, to, steps - 1)
+  }
+}
+
+pub proof fn depends_within(entries: [Entry], ids: [Id], from: Id, to: Id) {
+  require have_their_targets(entries, ids), ids.has(from), depends_on(entries, from, to)
+  claim ids.has(to)
+
+  prove every steps: Steps {
+    if leads_to(entries, from, to, steps.count) { ids.has(to) }
+  } by {
+    leads_within(entries, ids, from, to, steps.count)
   }
 }
 
