@@ -10,26 +10,54 @@ import ./paths
 import ./types { Unresolved }
 
 pub fn of_type(all: Definitions, name: Str) -> List<Unresolved> {
+  proved require all.is_sound()
+  claim every problem: Unresolved { result.has(problem) == is_problem_of(all, name, problem) }
+  claim is_in_order(result)
+
   id = all.ids.get(name) else return [:undefined(name)]
+  proof definitions.depends_on_itself(all.entries, id)
   reached_from(all, [id])
 }
 
 // This goes through the names and not the entries, since any number of those may be vacant.
 pub fn of_schema(all: Definitions) -> List<Unresolved> {
-  reached_from(all, all.ids.values().filter(id => all.entries[id].body is not none))
+  proved require all.is_sound()
+  claim every problem: Unresolved { result.has(problem) == is_problem_of_any(all, problem) }
+  claim is_in_order(result)
+
+  defined = all.ids.values().filter(id => all.entries[id].body is not none)
+  prove every problem: Unresolved {
+    is_problem_from(all, defined, problem) == is_problem_of_any(all, problem)
+  } by {
+    defined_reach_all(all, defined, problem)
+  }
+
+  reached_from(all, defined)
 }
 
 fn reached_from(all: Definitions, starts: [Id]) -> List<Unresolved> {
+  proved require all.is_sound() and every start in starts { all.is_listed(start) }
+  claim every problem: Unresolved { result.has(problem) == is_problem_from(all, starts, problem) }
+  claim is_in_order(result)
+
   reached = search(all.entries, starts)
+  proof definitions.used_is_listed(all)
+  prove every id in reached { all.is_listed(id) }
   looped = alias_loops(all, reached)
   var culprits = reached.filter(id => all.entries[id].body is none or looped.has(id))
   culprits.sort_with((a, b) => all.entries[a].name < all.entries[b].name)
-  culprits.map(id => all.problem(id))
+  problems = culprits.map(id => all.problem(id))
+  proof culprits_give_problems(all, starts, culprits, problems)
+  problems
 }
 
 // Returns the starts and all that they depend on, each once.
 fn search(entries: [Entry], starts: [Id]) -> List<Id> {
   claim every id: Id { result.has(id) == is_reached(entries, starts, id) }
+  claim every id in result {
+    starts.has(id) or any user in result { mentions(entries, user, id) }
+  }
+
   claim every second in 0..result.size {
     every first in 0..second { result[first] != result[second] }
   }
@@ -97,6 +125,39 @@ fn alias_target(all: Definitions, id: Id) -> Id? {
   body = try all.entries[id].body
   :reference(mention) = body.parts[0].form else return none
   all.entries[id].uses[mention].target
+}
+
+// The rest of this file is for claims.
+
+// Whether a type reaches the name in a problem, and the problem is true of that name.
+pub spec fn is_problem_of(all: Definitions, name: Str, problem: Unresolved) -> Bool {
+  all.reaches(name, name_in(problem)) and is_true(all, problem)
+}
+
+pub spec fn is_problem_of_any(all: Definitions, problem: Unresolved) -> Bool {
+  any name: Text {
+    all.body_of(name) is not none and is_problem_of(all, name, problem)
+  }
+}
+
+// The names rise strictly, so none is there twice.
+pub spec fn is_in_order(problems: [Unresolved]) -> Bool {
+  every second in 0..problems.size {
+    every first in 0..second { name_in(problems[first]) < name_in(problems[second]) }
+  }
+}
+
+spec fn name_in(problem: Unresolved) -> Str {
+  match problem {
+    :undefined(name) | :alias_loop(name) => name
+  }
+}
+
+spec fn is_true(all: Definitions, problem: Unresolved) -> Bool {
+  match problem {
+    :undefined(name) => all.body_of(name) is none
+    :alias_loop(name) => all.ids.get(name) is some(id) and is_on_loop(all, id)
+  }
 }
 
 spec fn is_reached(entries: [Entry], starts: [Id], id: Id) -> Bool {

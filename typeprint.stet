@@ -119,11 +119,25 @@ pub fn Schema.fingerprints(edit self) -> Map<Text, Fingerprint> fails Unresolved
 // the list is empty. Each call searches all that the type reaches, so mend all that's listed before
 // asking again.
 pub fn Schema.broken_names(self, name: Str) -> List<Unresolved> {
+  claim every problem: Unresolved {
+    result.has(problem) == broken.is_problem_of(@definitions, name, problem)
+  }
+
+  claim broken.is_in_order(result)
+
   broken.of_type(@definitions, name)
 }
 
 // The same for all that any definition reaches. It's empty exactly when `fingerprints` succeeds.
-pub fn Schema.all_broken_names(self) -> List<Unresolved> { broken.of_schema(@definitions) }
+pub fn Schema.all_broken_names(self) -> List<Unresolved> {
+  claim every problem: Unresolved {
+    result.has(problem) == broken.is_problem_of_any(@definitions, problem)
+  }
+
+  claim broken.is_in_order(result)
+
+  broken.of_schema(@definitions)
+}
 
 // Returns the shortest path that separates a type here from one in `other`, which may be this same
 // schema, or none if they have the same structure. Of equally short paths it picks the first by the

@@ -1,6 +1,52 @@
 // Why the search finds just what's reached, and the walks along aliases just what's on a loop.
 part of broken
 
+spec fn is_problem_from(all: Definitions, starts: [Id], problem: Unresolved) -> Bool {
+  all.ids.get(name_in(problem)) is some(id)
+    and is_reached(all.entries, starts, id)
+    and is_true(all, problem)
+}
+
+proof fn defined_reach_all(all: Definitions, defined: [Id], problem: Unresolved) {
+  require every name, id in all.ids { id < all.entries.size and all.entries[id].name == name }
+  require every id in defined { all.is_listed(id) and all.entries[id].body is not none }
+  require every _, id in all.ids { all.entries[id].body is none or defined.has(id) }
+  claim is_problem_from(all, defined, problem) == is_problem_of_any(all, problem)
+
+  id = all.ids.get(name_in(problem)) else return
+  definitions.depends_on_itself(all.entries, id)
+  if defined.first_where(each => definitions.depends_on(all.entries, each, id)) is some(start) {
+    name = all.entries[start].name
+    prove all.body_of(name) is not none
+      and is_problem_of(all, name, problem) == is_true(all, problem)
+  }
+}
+
+proof fn culprits_give_problems(
+  all: Definitions,
+  starts: [Id],
+  culprits: [Id],
+  problems: [Unresolved],
+) {
+  require every name, id in all.ids { id < all.entries.size and all.entries[id].name == name }
+  require every id in culprits { all.is_listed(id) }
+  require every _, id in all.ids {
+    culprits.has(id)
+      == (is_reached(all.entries, starts, id)
+        and (all.entries[id].body is none or is_on_loop(all, id)))
+  }
+
+  require problems.size == culprits.size
+  require every at, id in culprits {
+    name_in(problems[at]) == all.entries[id].name
+      and (problems[at] is :undefined(_)) == (all.entries[id].body is none)
+  }
+
+  claim every problem: Unresolved {
+    problems.has(problem) == is_problem_from(all, starts, problem)
+  }
+}
+
 // Each is a start, or is mentioned by an earlier one.
 spec fn is_in_search_order(entries: [Entry], starts: [Id], found: [Id]) -> Bool {
   every at, id in found {

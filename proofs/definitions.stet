@@ -235,7 +235,7 @@ spec fn mentions_of(entries: [Entry], id: Int) -> Int {
   entries.sum(entry => uses_of(entry.uses, id))
 }
 
-spec fn Definitions.is_listed(self, id: Int) -> Bool {
+pub spec fn Definitions.is_listed(self, id: Int) -> Bool {
   0 <= id < @entries.size and @ids.get(@entries[id].name) is some(found) and found == id
 }
 
@@ -345,7 +345,7 @@ pub proof fn same_graph_is_tidy(now: Definitions, before: Definitions) {
   same_counts(now.entries, before.entries)
 }
 
-proof fn used_is_listed(all: Definitions) {
+pub proof fn used_is_listed(all: Definitions) {
   require all.is_tidy_with([]) and is_linked(all.entries)
   claim every entry in all.entries {
     every use in entry.uses { all.is_listed(use.target) }
