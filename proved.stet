@@ -1,5 +1,5 @@
-// A rule that takes several calls to state. Nothing calls this, and its claim is proved for every
-// schema that the package's calls can make.
+// Rules that take several calls to state. Nothing calls these, and their claims are proved for
+// every schema that the package's calls can make.
 import ./typeprint { Schema, Type }
 
 // Rule 3: defining or removing one type doesn't change the fingerprint of a type that can't reach
@@ -19,4 +19,24 @@ pub fn edit_spares_others(start: Schema, name: Str, edited: Str, replacement: Ty
 
   after = schema.fingerprint(name) catch _ { return false }
   after == before and schema.hashed_count() == count
+}
+
+// Part of rule 8: a type that has been given a fingerprint has no undefined name in its list.
+pub fn fingerprint_lacks_nothing(start: Schema, name: Str, missing: Str) -> Bool {
+  claim result
+
+  var schema = copy start
+  _ = schema.fingerprint(name) catch _ { return true }
+  proof typeprint.hashed_reaches_only_defined(schema, missing)
+  not schema.broken_names(name).has(:undefined(missing))
+}
+
+// The same goes for `fingerprints` and the whole schema's list.
+pub fn fingerprints_lack_nothing(start: Schema, missing: Str) -> Bool {
+  claim result
+
+  var schema = copy start
+  _ = schema.fingerprints() catch _ { return true }
+  proof typeprint.hashed_reaches_only_defined(schema, missing)
+  not schema.all_broken_names().has(:undefined(missing))
 }

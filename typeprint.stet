@@ -199,3 +199,15 @@ pub proof fn hashing_keeps_reach(now: Schema, before: Schema, from: Str, to: Str
 
   definitions.same_graph_reaches(now.definitions, before.definitions, from, to)
 }
+
+pub proof fn hashed_reaches_only_defined(schema: Schema, missing: Str) {
+  claim every name: Text {
+    if schema.definitions.known(name) is not none {
+      not broken.is_problem_of(schema.definitions, name, :undefined(missing))
+    }
+  }
+
+  if schema.definitions.body_of(missing) is none {
+    definitions.edit_is_complete(schema.definitions, missing)
+  }
+}

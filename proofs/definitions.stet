@@ -208,7 +208,7 @@ proof fn current_leads_to_current(entries: [Entry], from: Int, to: Int, steps: I
   }
 }
 
-proof fn edit_is_complete(all: Definitions, edited: Str) {
+pub proof fn edit_is_complete(all: Definitions, edited: Str) {
   require is_closed(all.entries), all.known(edited) is none
   claim every name: Text {
     if all.known(name) is not none { not all.reaches(name, edited) }
