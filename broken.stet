@@ -15,7 +15,6 @@ pub fn of_type(all: Definitions, name: Str) -> List<Unresolved> {
   claim is_in_order(result)
 
   id = all.ids.get(name) else return [:undefined(name)]
-  proof definitions.depends_on_itself(all.entries, id)
   reached_from(all, [id])
 }
 

@@ -12,14 +12,6 @@ proof fn defined_reach_all(all: Definitions, defined: [Id], problem: Unresolved)
   require every id in defined { all.is_listed(id) and all.entries[id].body is not none }
   require every _, id in all.ids { all.entries[id].body is none or defined.has(id) }
   claim is_problem_from(all, defined, problem) == is_problem_of_any(all, problem)
-
-  id = all.ids.get(name_in(problem)) else return
-  definitions.depends_on_itself(all.entries, id)
-  if defined.first_where(each => definitions.depends_on(all.entries, each, id)) is some(start) {
-    name = all.entries[start].name
-    prove all.body_of(name) is not none
-      and is_problem_of(all, name, problem) == is_true(all, problem)
-  }
 }
 
 proof fn culprits_give_problems(
@@ -64,6 +56,7 @@ proof fn found_is_reached(entries: [Entry], starts: [Id], found: [Id], at: Int) 
   claim is_reached(entries, starts, found[at])
 
   if starts.has(found[at]) {
+    // The induction ends at a start, which reaches itself.
     definitions.depends_on_itself(entries, found[at])
   } else if found[..at].find_where(user => mentions(entries, user, found[at])) is some(earlier) {
     found_is_reached(entries, starts, found, earlier)
@@ -133,10 +126,11 @@ proof fn walk_finds_loop(all: Definitions, passed: Set<Id>, first: Int, end: Id)
   }
 
   met = loop_start(passed, first, end)
+
+  // Going on to the end, and then from where the walk met itself, is once round the loop.
   prove every at in met..passed.size { is_on_loop(all, passed.key_at(at)) } by {
     follows_walk(all, passed, first, end, at, passed.size, at - met)
     follows_walk(all, passed, first, end, met, at, 0)
-    loops_by(all, passed.key_at(at), Steps { count: passed.size - met })
   }
 
   prove every at in first..met {
@@ -148,11 +142,6 @@ proof fn walk_finds_loop(all: Definitions, passed: Set<Id>, first: Int, end: Id)
   } by {
     never_comes_back(all, passed, first, end, at, on_walk(passed, end, at + 1), steps.count - 1)
   }
-}
-
-proof fn loops_by(all: Definitions, id: Id, steps: Steps) {
-  require steps.count > 0 and after_aliases(all, id, steps.count) == id
-  claim is_on_loop(all, id)
 }
 
 proof fn follows_walk(

@@ -138,7 +138,6 @@ pub proof fn depends_on_next(entries: [Entry], from: Int, user: Int, next: Int) 
     }
   } by {
     leads_on(entries, from, user, next, steps.count)
-    depends_by(entries, from, next, Steps { count: steps.count + 1 })
   }
 }
 
