@@ -37,6 +37,8 @@ put the position in the name, as in `"02 amount"`.
 | `remove(name)` | Removes one, and says whether it was there. |
 | `fingerprint(name)` | Hashes what's out of date. It fails if the type reaches an undefined name, or an alias for itself. |
 | `fingerprints()` | Returns a Map of them all. |
+| `broken_names(name)` | Lists every broken name that the type reaches. It has a fingerprint exactly when there are none. |
+| `all_broken_names()` | Lists those that any definition reaches. `fingerprints()` succeeds exactly when there are none. |
 | `difference(name, other, other_name)` | Returns the shortest `path` and what's at its end on the `left` and `right`, or none. |
 | `hashed_count()` | Says how many times a definition has been hashed. |
 
@@ -44,6 +46,49 @@ Send a fingerprint with `bytes()`, and read one with `Fingerprint.from_bytes`. T
 share one by chance about once in 2^64 pairs, but someone who writes both can make such a pair in
 about 2^32 tries, so it's a checksum and not a signature. FORMAT.md says how to compute the same
 fingerprints in another language.
+
+## Loading types on demand
+A list's entries are `:undefined(name)` and `:alias_loop(name)`, as `fingerprint`'s failures are.
+Each name is there once, and they're sorted by their bytes. Every name on an alias loop is listed,
+but not an alias that merely leads to a broken name. Asking never fails, and neither makes nor
+discards a hash. An undefined name's list is just that name, so a loader can start from nothing:
+
+```stet
+import fares/typeprint { Schema, Type, Unresolved }
+
+fn load(edit schema: Schema, root: Str) {
+  loop {
+    problems = schema.broken_names(root)
+    if problems.is_empty() { return }
+    for problem in problems {
+      :undefined(name) = problem else fail problem  // Fetching can't mend an alias loop.
+      schema.define(name, fetch(name))
+    }
+  }
+}
+
+// This stands in for your registry or your files.
+fn fetch(name: Str) -> Type {
+  match name {
+    "Fare" => :record([("amount", :named("Cents")), ("rules", :list(:named("Rule")))])
+    "Rule" => :record([("carrier", :chars(2)), ("fares", :list(:named("Fare")))])
+    "Cents" => :unsigned(32)
+    else => fail Unresolved.undefined(name)
+  }
+}
+
+fn main() {
+  var schema = Schema.new()
+  load(edit schema, "Fare")
+  Console.print("{schema.fingerprint("Fare")}")  // 4caa9182382a6e62
+}
+```
+
+Each list is one search of all that it covers, whether or not that has been hashed, and its time
+grows nearly in step with that. **So this loader pays for one search at each level of its schema,**
+and not one for each name. A record that mentions 40,000 types, each of which mentions another, is
+loaded and fingerprinted in 0.04 s. A schema with about as many levels as types is still quadratic:
+a chain of 20,000, each of which reveals only the next, takes 4 s.
 
 ## Speed
 A call's work grows nearly in step with the number of parts, and nothing recurses. These times are
@@ -56,15 +101,16 @@ from test/large.stet on one core, for a million types.
 | Fingerprinting them, all on one tangled cycle | 7 s, and 1.6 GB |
 | Editing a type that refers into that cycle, and fingerprinting it again | 14 µs |
 | Asking for each in turn, on a cycle that reaches an undefined name | 0.4 s |
+| Listing the broken names, on a tangled cycle or a chain of aliases | 0.4 s |
 | Finding a difference that's half a million steps away | 0.2 s |
 
 An edit to a type on a cycle rehashes the whole cycle, since all of it reaches the edit. In the same
 way, a type that reaches a broken name is searched again after each edit that it reaches. **So
-define all that you can before you ask.** A loader that asks, defines the one missing name and asks
-again is quadratic, and takes 9 s for a record that mentions 20,000 types.
+define all that you can before you ask.** A loader that learns of one missing name from each failure
+of `fingerprint` is quadratic, so use `broken_names`, as above.
 
 A schema keeps room for the most names that it has ever held, and `fingerprints()` looks through all
-of it.
+of it. The lists of broken names don't.
 
 ## What's proved and what's tested
 The numbers are those of the rules in NOTES.md. Each proof is about calls that return: none says
@@ -111,6 +157,17 @@ text.
 **6. Fingerprints never change.** The tags and the byte order are proved to be those in format.stet,
 and `bytes()` to give the hash's first eight bytes in order. The rest, including a cycle's standard
 order, is tested against FORMAT.md's examples, which a separate program worked out.
+
+**7. A list has just the broken names that are reached.** It's proved of both lists that they have
+every undefined name and every name on an alias loop that the stored definitions lead to, and no
+other, each once and in the order of their bytes (broken.stet). That leaves only one possible list,
+whatever was asked or hashed before. Both calls only read the schema and can't fail, which the
+compiler checks.
+
+**8. A type has a fingerprint exactly when its list is empty.** It's proved that once `fingerprint`
+or `fingerprints` has succeeded, its list has no undefined name (proved.stet). That it has no alias
+loop either, and that a failure is always one of the list's entries, is only tested: on random
+edits, and on every schema of three names that are undefined, text, aliases or records of two names.
 
 It's also proved that a definition with no repeated field name is accepted, that a refused one
 changes nothing, that a fingerprint comes back from its bytes unchanged, and that `from_bytes`

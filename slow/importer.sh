@@ -1,6 +1,6 @@
 #!/bin/sh
 # A program that adds this package proves some of its claims again, and may need steps that the
-# package's own proof doesn't. This runs README.md's example in such a program, and proves it.
+# package's own proof doesn't. This runs README.md's examples in such a program, and proves them.
 set -e
 package=$(cd "$(dirname "$0")/.." && pwd)
 work=$(mktemp -d)
@@ -10,10 +10,19 @@ cd "$work"
 stet new app tool empty > /dev/null
 cd app
 stet add "$package" fares/typeprint > /dev/null
-sed -n '/^```stet/,/^```$/p' "$package/README.md" | grep -v '```' > src/main.stet
 rm -f src/main.tests
 
-test "$(stet run src/main.stet)" = "4caa9182382a6e62
+# Takes an example's number, and what it should print.
+try_example() {
+  awk -v wanted="$1" '
+    /^```/ { inside = /stet/ && ++seen == wanted; next }
+    inside
+  ' "$package/README.md" > src/main.stet
+  test "$(stet run src/main.stet)" = "$2"
+  stet prove
+  stet prove deps
+}
+
+try_example 1 "4caa9182382a6e62
 rules[].carrier: chars(2) versus chars(3)"
-stet prove
-stet prove deps
+try_example 2 "4caa9182382a6e62"
