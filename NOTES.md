@@ -1,7 +1,11 @@
 # Notes
 
 ## Open questions
-None.
+- Should a control character that's typed straight into quotes, such as a tab, be accepted? For now
+  it's refused, and has to be written `\x09`, since nobody could see it in the name.
+- Should reading a file again spare the hashing that judges its checks? For now a text's checks are
+  judged apart from the schema, so all that they reach is hashed on every reading. The schema keeps
+  none of that, and `hashed_count` leaves it out.
 
 ## Rules that must always hold
 1. Two types with the same structure get the same fingerprint, whatever order they were declared
@@ -20,6 +24,14 @@ None.
    asked before.
 8. A type has a fingerprint exactly when its list is empty, and otherwise the failure is one of the
    list's entries. The same goes for `fingerprints` and the whole schema's list.
+9. Whatever is written as text reads into an empty schema as the same definitions, whatever their
+   names. They have the same fingerprints and broken names, and write out again byte for byte.
+10. What's written depends only on the definitions that it covers, and never on their order, on
+    earlier edits or on what was asked before.
+11. A refused text changes nothing. After an accepted one, each checked type has the fingerprint
+    that its check states.
+12. No text crashes the reader, however deep it nests. Apart from hashing, the time to read or write
+    grows nearly in step with the text's size.
 
 ## Other rules
 - Field names and type names are compared byte for byte, with no folding of case or Unicode. Any
@@ -28,7 +40,8 @@ None.
   Read a Difference's `path` and not its text if names may contain `.`, `[]` or `?`.
 - Every step counts toward a path's length: a field, a case, a list's or an array's item, and an
   optional's content. An alias doesn't. So `b.c` is reported before `a[][]`.
-- `define` panics if one definition's field names add up to 4 GiB or more.
+- `define` panics if one definition's field names add up to 4 GiB or more. A text with such a
+  definition is refused.
 - Any width from 0 to 2^32 - 1 is accepted. A record may contain itself with no list or optional on
   the way, though no finite message fits it.
 - An undefined name or an alias loop is only an error for the types that reach it, and only when
@@ -47,3 +60,9 @@ None.
 - Of equally short paths, the one whose field names come first by their bytes is reported.
 - Defining a type again as it was isn't an edit, and rehashes nothing.
 - `fingerprints()` lists the types in no particular order.
+- A number in a text may have leading zeros, and `\x` may be read for any character up to 7f.
+- A carriage return ends a line only before a line feed, or as the text's last byte. Anywhere else
+  but in a comment it's refused, and so is a byte order mark.
+- A type may be checked more than once. Each check is judged, and each gives its name to the result.
+- Of a name's two definitions in one text, the second is the faulty one. If one definition has
+  several faults, the refusal may give any of them.
