@@ -14,6 +14,7 @@ import ./fingerprint
 import ./paths
 import ./refresh { Refresher }
 import ./types
+import ./writing
 
 pub type Type = types.Type
 pub type Field = types.Field
@@ -164,6 +165,9 @@ pub fn Schema.difference(self, name: Str, other: Schema, other_name: Str) -> Dif
   theirs = other.definitions
   difference.between(ours, ours.id(name), theirs, theirs.id(other_name))
 }
+
+// Writes every definition as text, with no check. Broken names don't matter, and nothing is hashed.
+pub fn Schema.whole_text(self) -> Text { writing.of_schema(@definitions) }
 
 fn Schema.fingerprint_of(edit self, id: definitions.Id) -> Fingerprint fails Unresolved {
   claim @only_hashes_stale(old self)

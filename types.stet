@@ -17,7 +17,8 @@ pub type Type =
 
 pub type Field = (Text, Type)
 
-// The tags are hashed, so changing one would change fingerprints.
+// The tags are hashed, so changing one would change fingerprints. The names are the text form's
+// words for kinds.
 pub table Kind | tag: u8 | has_width: Bool {
   boolean      | 'b'     | false
   unsigned     | 'u'     | true

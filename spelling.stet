@@ -1,0 +1,33 @@
+// How a name is spelled in the text form.
+import ./types { Kind }
+
+// Names, numbers, fingerprints and the words for kinds are all runs of these.
+pub const word_bytes = ascii_set_where(byte => byte is 'a'..='z' | 'A'..='Z' | '0'..='9' | '_')
+
+pub fn is_bare(name: Str) -> Bool {
+  name.get(0) is some(first) and not first.is_digit() and name.skip(0, word_bytes) == name.size
+}
+
+pub fn of_field(name: Str) -> Text {
+  if is_bare(name) { name } else { quoted(name) }
+}
+
+// Where a type may stand, a bare `text` or `list` is the kind.
+pub fn of_type(name: Str) -> Text {
+  if Kind.from_name(name) is none { of_field(name) } else { quoted(name) }
+}
+
+fn quoted(name: Str) -> Text {
+  var out: Text = "\""
+  for char in name.chars {
+    if char is '"' | '\\' {
+      out.add("\\{char}")
+    } else if Int(char) is 0..=31 | 127 {
+      out.add("\\x{Int(char).hex(2)}")
+    } else {
+      out.push_char(char)
+    }
+  }
+
+  out + "\""
+}

@@ -1,0 +1,46 @@
+// Rule 10, and the text that's written.
+import random
+import typeprint { Schema, Type }
+import ./text_model
+import ./text_samples { airline, cents_line, fare_line, route_line, rule_line }
+
+test "a whole schema's text is sorted, hashes nothing and may have broken names" {
+  var schema = airline()
+  expect schema.whole_text() == cents_line + fare_line + route_line + rule_line
+  expect schema.remove("Cents")
+  expect schema.whole_text() == fare_line + route_line + rule_line
+  expect schema.hashed_count() == 0
+  expect Schema.new().whole_text() == ""
+}
+
+// Uses one name for a type, for a field and in a mention.
+fn spelled(name: Str) -> Text {
+  var schema = Schema.new()
+  schema.define(name, :record([(name, :named(name))]))
+  schema.whole_text().trim_suffix("\n")
+}
+
+test spelled {
+  "_a9Z"  => "_a9Z = record(_a9Z: _a9Z)"
+  "check" => "check = record(check: check)"
+  "Text"  => "Text = record(Text: Text)"
+  "text"  => `"text" = record(text: "text")`
+  ""      => `"" = record("": "")`
+  "9a"    => `"9a" = record("9a": "9a")`
+  "é #"   => `"é #" = record("é #": "é #")`
+  `"\`    => `"\"\\" = record("\"\\": "\"\\")`
+  "\0\n"  => `"\x00\x0a" = record("\x00\x0a": "\x00\x0a")`
+}
+
+test "every character is spelled as the model spells it" {
+  name = "{each("", "a")}{Char(u8(each(0..256)))}"
+  expect "{spelled(name)}\n"
+    == text_model.whole_text(Map.of_pairs([(name, Type.record([(name, :named(name))]))]))
+}
+
+test "a whole schema's text depends only on its definitions" (seed: u64) {
+  var rng = random.new(seed), schema = Schema.new()
+  style = text_samples.any_style(edit rng)
+  definitions = text_samples.edit_at_random(edit rng, edit schema, style)
+  expect schema.whole_text() == text_model.whole_text(definitions)
+}
