@@ -51,7 +51,7 @@ fn reached_from(all: Definitions, starts: [Id]) -> List<Unresolved> {
 }
 
 // Returns the starts and all that they depend on, each once.
-fn search(entries: [Entry], starts: [Id]) -> List<Id> {
+pub fn search(entries: [Entry], starts: [Id]) -> List<Id> {
   claim every id: Id { result.has(id) == is_reached(entries, starts, id) }
   claim every id in result {
     starts.has(id) or any user in result { mentions(entries, user, id) }

@@ -166,6 +166,13 @@ pub fn Schema.difference(self, name: Str, other: Schema, other_name: Str) -> Dif
   difference.between(ours, ours.id(name), theirs, theirs.id(other_name))
 }
 
+// Writes a check of a type's fingerprint, and then every definition that it reaches, as text. It
+// hashes and fails as `fingerprint` does.
+pub fn Schema.type_text(edit self, name: Str) -> Text fails Unresolved {
+  stated = @fingerprint(name)
+  writing.of_type(@definitions, @definitions.id(name), stated)
+}
+
 // Writes every definition as text, with no check. Broken names don't matter, and nothing is hashed.
 pub fn Schema.whole_text(self) -> Text { writing.of_schema(@definitions) }
 

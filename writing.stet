@@ -2,8 +2,16 @@
 //
 // It reads only their names and bodies, and not their ids' order or what has been hashed, so the
 // text can't depend on earlier calls.
+import ./broken
 import ./definitions { Definitions, Id }
+import ./fingerprint { Fingerprint }
 import ./spelling
+
+// Writes a check, and then all that the type reaches, which has to be defined.
+pub fn of_type(all: Definitions, id: Id, stated: Fingerprint) -> Text {
+  check = "check {spelling.of_type(all.entries[id].name)} {stated}\n"
+  check + lines(all, broken.search(all.entries, [id]))
+}
 
 // This goes through the names and not the entries, since any number of those may be vacant.
 pub fn of_schema(all: Definitions) -> Text {

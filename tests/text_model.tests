@@ -28,7 +28,7 @@ fn in_quotes(name: Str) -> Text {
   "\"{inside}\""
 }
 
-pub fn type_name(name: Str) -> Text {
+fn type_name(name: Str) -> Text {
   if is_bare(name) and not kind_words.has(name) { name } else { in_quotes(name) }
 }
 
@@ -63,4 +63,11 @@ pub fn whole_text(definitions: Definitions) -> Text {
     .sorted()
     .map(name => "{type_name(name)} = {written(definitions[name])}\n")
     .join("")
+}
+
+// The type mustn't reach a broken name.
+pub fn type_text(definitions: Definitions, name: Str) -> Text {
+  names = model.names_reached(definitions, name)
+  reached = definitions.filter((other, _) => names.has(other))
+  "check {type_name(name)} {model.fingerprints(reached)[name].hex(16)}\n{whole_text(reached)}"
 }

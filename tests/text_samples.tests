@@ -14,10 +14,31 @@ pub fn airline() -> Schema {
   schema
 }
 
+pub const fare_check = "check Fare 4caa9182382a6e62\n"
 pub const cents_line = "Cents = unsigned(32)\n"
 pub const fare_line = "Fare = record(amount: Cents, rules: list(Rule))\n"
 pub const route_line = "Route = array(2, chars(3))\n"
 pub const rule_line = "Rule = record(carrier: chars(2), fares: list(Fare))\n"
+
+pub fn odd_names() -> Schema {
+  var schema = Schema.new()
+  schema.define("text", :chars(3))
+  schema.define("check", :choice([
+    ("text", :named("text")),
+    ("02 amount", :signed(64)),
+    ("", :record([])),
+    ("é", :optional(:named("check"))),
+    ("a\"b\\c\n#", :boolean),
+  ]))
+  schema
+}
+
+pub const odd_text: Text = [
+  `check check 07ae561e38a7aa77`,
+  `check = choice("": record(), "02 amount": signed(64), "a\"b\\c\x0a#": boolean, text: "text", "é": optional(check))`,
+  `"text" = chars(3)`,
+  "",
+].join("\n")
 
 // Words of the form, names that look like its other pieces, and any ASCII character.
 fn any_name(edit rng: Rng) -> Text {

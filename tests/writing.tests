@@ -1,8 +1,9 @@
 // Rule 10, and the text that's written.
 import random
 import typeprint { Schema, Type }
+import ./model
 import ./text_model
-import ./text_samples { airline, cents_line, fare_line, route_line, rule_line }
+import ./text_samples { airline, cents_line, fare_check, fare_line, route_line, rule_line }
 
 test "a whole schema's text is sorted, hashes nothing and may have broken names" {
   var schema = airline()
@@ -11,6 +12,25 @@ test "a whole schema's text is sorted, hashes nothing and may have broken names"
   expect schema.whole_text() == fare_line + route_line + rule_line
   expect schema.hashed_count() == 0
   expect Schema.new().whole_text() == ""
+}
+
+test "a type's text is its check and just what it reaches" {
+  var schema = airline()
+  expect schema.type_text("Fare") == fare_check + cents_line + fare_line + rule_line
+  expect schema.hashed_count() == 3
+  expect schema.type_text("Nope") fails :undefined("Nope")
+
+  expect schema.remove("Cents")
+  expect schema.type_text("Fare") fails :undefined("Cents")
+  expect schema.type_text("Route") == "check Route ed8ef1abb6e8b940\n" + route_line
+
+  schema.define("Cents", :named("Cents"))
+  expect schema.type_text("Fare") fails :alias_loop("Cents")
+}
+
+test "odd names are quoted, and are sorted by their own bytes" {
+  var schema = text_samples.odd_names()
+  expect schema.type_text("check") == text_samples.odd_text
 }
 
 // Uses one name for a type, for a field and in a mention.
@@ -43,4 +63,22 @@ test "a whole schema's text depends only on its definitions" (seed: u64) {
   style = text_samples.any_style(edit rng)
   definitions = text_samples.edit_at_random(edit rng, edit schema, style)
   expect schema.whole_text() == text_model.whole_text(definitions)
+}
+
+test "a type's text depends only on what it reaches, and hashes as a fingerprint does" (seed: u64) {
+  var rng = random.new(seed), schema = Schema.new()
+  style = text_samples.any_style(edit rng)
+  definitions = text_samples.edit_at_random(edit rng, edit schema, style)
+  var twin = copy schema
+  for name in style.names {
+    text = schema.type_text(name) catch problem {
+      expect twin.fingerprint(name) fails _
+      expect model.is_problem_of(definitions, name, problem)
+      continue
+    }
+
+    _ = twin.fingerprint(name)
+    expect schema.hashed_count() == twin.hashed_count()
+    expect text == text_model.type_text(definitions, name)
+  }
 }
