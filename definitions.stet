@@ -91,6 +91,16 @@ pub fn Definitions.define(edit self, name: Str, take flat: Flattened) {
   proof edit_keeps_the_rest(self, counted, old self, name, id)
 }
 
+// Defines each name that `other` does, as it's defined there.
+pub fn Definitions.define_all(edit self, other: Definitions) {
+  for entry in other.entries {
+    body = entry.body else continue
+    var mentions = List<Str>()
+    for use in entry.uses { mentions.push(other.entries[use.target].name) }
+    @define(entry.name, Flattened { body, mentions })
+  }
+}
+
 // Returns false if the name wasn't defined.
 pub fn Definitions.remove(edit self, name: Str) -> Bool {
   proved require @is_sound()

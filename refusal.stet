@@ -1,16 +1,43 @@
 // The words in which a caller is told why a text can't be read.
+import ./fingerprint { Fingerprint }
+import ./spelling
+import ./types { Unresolved }
+
+// The first faulty definition or check begins on this line, counted from 1.
+pub data Refusal { line: Int, fault: Fault }
+
+pub Refusal is Shown {
+  fn text(self) -> Text { "line {@line}: {@fault}" }
+}
 
 pub type Fault =
   | malformed(Text)  // The text is outside the form, and this says what was expected there.
   | number_too_large
   | field_names_too_long
+  | repeated_field(Text)
+  | defined_twice(Text)
+  | wrong_fingerprint(Text, Fingerprint)  // The text gives this checked type this one instead.
+  | no_fingerprint(Text, Unresolved)      // In the text, this checked type reaches a broken name.
 
+// Names come from outsiders, so they're spelled as in a text, where none can break a line.
 pub Fault is Shown {
   fn text(self) -> Text {
     match self {
       :malformed(expected) => "expected {expected}"
       :number_too_large => "a number is over {u32.max_value()}"
       :field_names_too_long => "the definition's field names add up to 4 GiB or more"
+      :repeated_field(name) => "two fields are named {spelling.of_field(name)}"
+      :defined_twice(name) => "{spelling.of_type(name)} is defined twice"
+      :wrong_fingerprint(name, found) =>
+        "{spelling.of_type(name)} has the fingerprint {found}, and not the stated one"
+      :no_fingerprint(name, problem) => {
+        reason = match problem {
+          :undefined(other) => "the text doesn't define {spelling.of_type(other)}"
+          :alias_loop(other) => "{spelling.of_type(other)} is only an alias for itself"
+        }
+
+        "{spelling.of_type(name)} can't be checked, since {reason}"
+      }
     }
   }
 }

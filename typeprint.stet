@@ -12,7 +12,9 @@ import ./definitions { Definitions }
 import ./difference
 import ./fingerprint
 import ./paths
+import ./reading
 import ./refresh { Refresher }
+import ./refusal
 import ./types
 import ./writing
 
@@ -25,6 +27,8 @@ pub type Shape = types.Shape
 pub type Kind = types.Kind
 pub type DuplicateField = types.DuplicateField
 pub type Unresolved = types.Unresolved
+pub type Refusal = refusal.Refusal
+pub type Fault = refusal.Fault
 
 // A set of named definitions, which remembers what it has hashed.
 pub type Schema { definitions: Definitions, refresher: Refresher }
@@ -175,6 +179,15 @@ pub fn Schema.type_text(edit self, name: Str) -> Text fails Unresolved {
 
 // Writes every definition as text, with no check. Broken names don't matter, and nothing is hashed.
 pub fn Schema.whole_text(self) -> Text { writing.of_schema(@definitions) }
+
+// Takes in each of a text's definitions as `define` does, and returns the names in its checks, in
+// the text's order. Each check has to be met by the text alone. What's hashed to judge that isn't
+// kept or counted. A refused text changes nothing.
+pub fn Schema.read_text(edit self, text: Str) -> List<Text> fails Refusal {
+  contents = reading.accept(text)
+  @definitions.define_all(contents.definitions)
+  contents.checks.map(check => check.name)
+}
 
 fn Schema.fingerprint_of(edit self, id: definitions.Id) -> Fingerprint fails Unresolved {
   claim @only_hashes_stale(old self)

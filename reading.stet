@@ -1,0 +1,63 @@
+// Reads a text into definitions of its own, and judges its checks there. No schema is touched, so a
+// check can't lean on what the receiver holds, and a refusal has nothing to undo.
+import ./body
+import ./definitions { Definitions }
+import ./fingerprint { Fingerprint }
+import ./parsing { Parser, Statement }
+import ./refresh { Refresher }
+import ./refusal { Fault, Refusal }
+import ./types { Unresolved }
+
+pub type Contents { pub readonly definitions: Definitions, pub readonly checks: List<Check> }
+
+pub data Check { line: Int, name: Text, stated: Fingerprint }
+
+pub fn accept(text: Str) -> Contents fails Refusal {
+  Contents { definitions, checks } = take collect(text)
+  var all = take definitions, refresher = Refresher.new()
+  for Check { line, name, stated } in checks {
+    found = fingerprint_in(edit all, edit refresher, name) catch problem {
+      fail Refusal { line, fault: :no_fingerprint(name, problem) }
+    }
+
+    if found != stated {
+      fail Refusal { line, fault: :wrong_fingerprint(name, found) }
+    }
+  }
+
+  Contents { definitions: all, checks }
+}
+
+// Each definition is judged before the next is parsed, so the first fault is the one that's found.
+fn collect(text: Str) -> Contents fails Refusal {
+  var parser = Parser.new(text), contents = Contents { definitions: Definitions.new(), checks: [] }
+  var line = 1, counted = 0
+  while parser.next_start() is some(start) {
+    line += text.bytes[counted..start].count(byte => byte == '\n')
+    counted = start
+    contents.add(parser.statement(), line) catch fault { fail Refusal { line, fault } }
+  }
+
+  contents
+}
+
+fn Contents.add(edit self, statement: Statement, line: Int) fails Fault {
+  match statement {
+    :check(name, stated) => @checks.push(Check { line, name, stated })
+    :definition(name, whole) => {
+      if @definitions.ids.get(name) is some(id) and @definitions.entries[id].body is not none {
+        fail :defined_twice(name)
+      }
+
+      flat = body.flatten(whole) catch repeated { fail :repeated_field(repeated.name) }
+      @definitions.define(name, flat)
+    }
+  }
+}
+
+fn fingerprint_in(edit all: Definitions, edit refresher: Refresher, name: Str) -> Fingerprint
+    fails Unresolved {
+  id = all.id(name)
+  refresher.refresh(edit all, id)
+  fingerprint.of(all.identity(id) else panic("a refresh leaves its definition current"))
+}
