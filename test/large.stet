@@ -317,6 +317,97 @@ fn loader(size: Int) {
   )
 }
 
+// Says on which line a text is refused.
+fn refused_line(text: Str) -> Int? {
+  var schema = Schema.new()
+  _ = schema.read_text(text) catch refusal { return refusal.line }
+  none
+}
+
+fn tangled_text(size: Int) {
+  var rng = random.new(4), ours = Schema.new(), theirs = Schema.new(), text = ""
+  for at in 0..size {
+    ours.define("Fare {at}", fare(at, (at + 1) % size, rng.below(size)))
+  }
+
+  timed("write a tangled cycle of records as text", () => { text = ours.whole_text() })
+  timed("read that text", () => check(theirs.read_text(text).is_empty(), "a tangle's names"))
+  check(theirs.whole_text() == text, "a tangle's text")
+
+  all = ours.fingerprints()
+  checks = all.map((name, found) => "check \"{name}\" {found}\n").join("")
+  timed("read it again with a check of each type", () => {
+    check(ours.read_text(checks + text) == all.keys(), "a tangle's checks")
+  })
+
+  check(ours.fingerprints() == all and ours.hashed_count() == size, "what a reading rehashes")
+  timed("as many small texts written and read beside it", () => {
+    for at in 0..size {
+      _ = ours.read_text("Leg = chars({at})")
+      check(ours.read_text(ours.type_text("Leg")) == ["Leg"], "a small text")
+    }
+  })
+
+  for at in 0..size { check(ours.remove("Fare {at}"), "a removal") }
+  timed("as many whole texts, once the cycle is gone", () => {
+    for _ in 0..size {
+      check(ours.whole_text() == "Leg = chars({size - 1})\n", "what's left")
+    }
+  })
+}
+
+fn round_trip(label: Str, text: Str) {
+  timed(label, () => {
+    var schema = Schema.new()
+    _ = schema.read_text(text)
+    check(schema.whole_text() == text, label)
+  })
+}
+
+fn awkward_texts(size: Int) {
+  opening = "record(a: text, b: choice(c: array(1, optional(".repeat(size)
+  closing = "))), d: text)".repeat(size)
+  round_trip("read and write records and choices nested that deep", "A = {opening}A{closing}\n")
+  timed("refuse them unclosed, or for a repeated field", () => {
+    check(refused_line("\nA = {opening}") == 2, "unclosed records")
+    check(refused_line("\nA = {opening}record(a: A, a: A){closing}") == 2, "a deep repeat")
+  })
+
+  fields = List.filled_by(size, at => "f{at.zero_pad(9)}: T{at}").join(", ")
+  round_trip("read and write a record that wide", "A = record({fields})\n")
+  round_trip("read and write a name with that many escapes", "\"{`é\x0a\"`.repeat(size)}\" = A\n")
+  timed("refuse a number that long, after that many comments", () => {
+    text = "{"# (\r\n".repeat(size)}A = chars({"9".repeat(size + 10)})"
+    check(refused_line(text) == size + 1, "a long number")
+  })
+}
+
+// These sizes and their time limit are the owner's.
+fn owners_texts() {
+  deep =
+    "check Deep 0ac1741803611467\nDeep = {"list(".repeat(1_000_000)}text{")".repeat(1_000_000)}\n"
+  within_ten_seconds("read and write a million lists, one inside another", () => {
+    var schema = Schema.new()
+    check(schema.read_text(deep) == ["Deep"] and schema.type_text("Deep") == deep, "a deep text")
+  })
+
+  within_ten_seconds("refuse them without the last parenthesis", () => {
+    check(refused_line(deep.trim_suffix(")\n") + "\n") == 2, "an unclosed text")
+  })
+
+  ring = List.filled_by(70_000, at => "T{at} = array({at}, T{(at + 1) % 70_000})\n").join("")
+  within_ten_seconds("read a checked ring of 70,000 definitions", () => {
+    var schema = Schema.new()
+    check(schema.read_text("check T38634 f82d98acc7f74ae1\n{ring}") == ["T38634"], "a ring's text")
+  })
+}
+
+fn within_ten_seconds<E>(label: Str, work: fn() fails E) fails E | TooSlow {
+  start = Clock.monotonic()
+  timed(label, work)
+  if Clock.monotonic() - start >= 10s { fail TooSlow { about: label } }
+}
+
 fn main() {
   size = type_count()
   one_tangle(size)
@@ -334,4 +425,7 @@ fn main() {
   listed_tangle(size)
   listed_aliases(size)
   loader(size)
+  tangled_text(size)
+  awkward_texts(size)
+  owners_texts()
 }
