@@ -93,10 +93,29 @@ pub fn Definitions.define(edit self, name: Str, take flat: Flattened) {
 
 // Defines each name that `other` does, as it's defined there.
 pub fn Definitions.define_all(edit self, other: Definitions) {
-  for entry in other.entries {
+  proved require @is_sound() and other.is_sound()
+  claim @is_sound() and @has_taken_in(other, old self)
+  claim if (old self).has_all_of(other) { identical(self, old self) }
+
+  for id, entry in other.entries {
+    invariant @is_sound() and every name: Text {
+      is_done = other.body_of(name) is not none and other.ids.get(name) is some(at) and at < id
+      if is_done { @is_defined_as_in(other, name) } else { @is_defined_as_in(old self, name) }
+    }
+
+    invariant if (old self).has_all_of(other) { identical(self, old self) }
+
     body = entry.body else continue
     var mentions = List<Str>()
-    for use in entry.uses { mentions.push(other.entries[use.target].name) }
+    for at, use in entry.uses {
+      invariant mentions.size == at
+      invariant every done in 0..at {
+        mentions[done] == other.entries[entry.uses[done].target].name
+      }
+
+      mentions.push(other.entries[use.target].name)
+    }
+
     @define(entry.name, Flattened { body, mentions })
   }
 }
@@ -310,6 +329,19 @@ pub spec fn Definitions.is_defined_as_in(self, other: Definitions, name: Str) ->
   identical(@body_of(name), other.body_of(name))
     and ours.size == theirs.size
     and every at in 0..ours.size { @name_of(ours[at]) == other.name_of(theirs[at]) }
+}
+
+// Each name is defined as in `other`, or else as it was before.
+pub spec fn Definitions.has_taken_in(self, other: Definitions, before: Definitions) -> Bool {
+  @has_all_of(other) and every name: Text {
+    if other.body_of(name) is none { @is_defined_as_in(before, name) }
+  }
+}
+
+pub spec fn Definitions.has_all_of(self, other: Definitions) -> Bool {
+  every name: Text {
+    if other.body_of(name) is not none { @is_defined_as_in(other, name) }
+  }
 }
 
 // Whether one name is the other, or leads to it by any number of mentions.

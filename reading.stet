@@ -9,13 +9,22 @@ import ./refusal { Fault, Refusal }
 import ./types { Unresolved }
 
 pub type Contents { pub readonly definitions: Definitions, pub readonly checks: List<Check> }
+  claim @definitions.is_sound()
 
 pub data Check { line: Int, name: Text, stated: Fingerprint }
 
 pub fn accept(text: Str) -> Contents fails Refusal {
+  claim if succeeds {
+    every check in result.checks { is_met(result.definitions, check) }
+  }
+
   Contents { definitions, checks } = take collect(text)
   var all = take definitions, refresher = Refresher.new()
-  for Check { line, name, stated } in checks {
+  for at, check in checks {
+    invariant all.is_sound() and refresher.is_idle()
+    invariant every earlier in checks[..at] { is_met(all, earlier) }
+
+    Check { line, name, stated } = check
     found = fingerprint_in(edit all, edit refresher, name) catch problem {
       fail Refusal { line, fault: :no_fingerprint(name, problem) }
     }
@@ -57,7 +66,22 @@ fn Contents.add(edit self, statement: Statement, line: Int) fails Fault {
 
 fn fingerprint_in(edit all: Definitions, edit refresher: Refresher, name: Str) -> Fingerprint
     fails Unresolved {
+  proved require all.is_sound() and refresher.is_idle()
+  claim all.is_sound() and refresher.is_idle()
+  claim if succeeds {
+    all.known(name) is some(known) and fingerprint.is_of(result, known)
+  }
+
+  claim every other: Text {
+    if (old all).known(other) is not none { identical(all.known(other), (old all).known(other)) }
+  }
+
   id = all.id(name)
   refresher.refresh(edit all, id)
   fingerprint.of(all.identity(id) else panic("a refresh leaves its definition current"))
+}
+
+// Whether the checked type has been hashed in these definitions, and got the stated fingerprint.
+pub spec fn is_met(all: Definitions, check: Check) -> Bool {
+  all.known(check.name) is some(known) and fingerprint.is_of(check.stated, known)
 }

@@ -173,6 +173,9 @@ pub fn Schema.difference(self, name: Str, other: Schema, other_name: Str) -> Dif
 // Writes a check of a type's fingerprint, and then every definition that it reaches, as text. It
 // hashes and fails as `fingerprint` does.
 pub fn Schema.type_text(edit self, name: Str) -> Text fails Unresolved {
+  claim @only_hashes_stale(old self)
+  claim succeeds == (@definitions.known(name) is not none)
+
   stated = @fingerprint(name)
   writing.of_type(@definitions, @definitions.id(name), stated)
 }
@@ -184,6 +187,15 @@ pub fn Schema.whole_text(self) -> Text { writing.of_schema(@definitions) }
 // the text's order. Each check has to be met by the text alone. What's hashed to judge that isn't
 // kept or counted. A refused text changes nothing.
 pub fn Schema.read_text(edit self, text: Str) -> List<Text> fails Refusal {
+  claim if fails { identical(self, old self) }
+  claim @hashed_count() == (old self).hashed_count()
+  claim if succeeds {
+    contents = reading.accept(text)
+    @definitions.has_taken_in(contents.definitions, old @definitions)
+      and result == contents.checks.map(check => check.name)
+      and if (old @definitions).has_all_of(contents.definitions) { identical(self, old self) }
+  }
+
   contents = reading.accept(text)
   @definitions.define_all(contents.definitions)
   contents.checks.map(check => check.name)
