@@ -14,6 +14,9 @@ pub type Parser {
   depth: Int = 0,      // This many parentheses are open.
   name_room: u32 = 0,  // This definition's field names may take this many more bytes.
 }
+  claim -@input.offset() <= @depth <= @input.offset()
+  // No method goes back, which is why the loops end.
+  claim every method { @input.remaining() <= (old @input).remaining() }
 
 // A name, or a word of the form if it isn't quoted.
 data Word { text: Text, is_quoted: Bool }
@@ -32,12 +35,19 @@ pub fn Parser.new(text: Str) -> Parser { Parser { input: scan.new(text) } }
 
 // Skips blank lines and comments, and returns the offset of the next statement, if there is one.
 pub fn Parser.next_start(edit self) -> Size? {
+  claim never panics
+  claim terminates
+
   @skip_gap(crosses_lines: true)
   if @input.is_at_end() { none } else { @input.offset() }
 }
 
 // A body's spans are 32 bits, which is all the room that it has for its fields' names.
 pub fn Parser.statement(edit self, name_room: u32 = u32.max_value()) -> Statement fails Fault {
+  claim never panics
+  claim terminates
+  claim if succeeds { @input.remaining() < (old @input).remaining() }
+
   @name_room = name_room
   first = @word("a definition or a check")
   found: Statement = if @eat("=") {
@@ -56,8 +66,14 @@ pub fn Parser.statement(edit self, name_room: u32 = u32.max_value()) -> Statemen
 fn Parser.whole_type(edit self) -> Type fails Fault {
   var open = List<Open>()
   loop {
+    decreases @input.remaining()
+
+    spec remaining = @input.remaining()
     var done = @begin_type(edit open)
     while take done is some(inner) {
+      invariant @input.remaining() < remaining
+      decreases @input.remaining()
+
       outer = open.pop() else return inner
       done = @continue_type(outer, inner, edit open)
     }
@@ -66,6 +82,8 @@ fn Parser.whole_type(edit self) -> Type fails Fault {
 
 // Returns the type that comes next, or else none, having opened it as far as its first inner type.
 fn Parser.begin_type(edit self, edit open: List<Open>) -> Type? fails Fault {
+  claim if succeeds { @input.remaining() < (old @input).remaining() }
+
   word = @word("a type")
   kind = word.kind() else return :named(take word.text)
   match kind {
@@ -100,6 +118,8 @@ fn Parser.continue_type(
   take inner: Type,
   edit open: List<Open>,
 ) -> Type? fails Fault {
+  claim if succeeds { @input.remaining() < (old @input).remaining() }
+
   whole: Type = match take outer {
     :list => :list(inner)
     :optional => :optional(inner)
@@ -161,6 +181,8 @@ fn Parser.fingerprint(edit self) -> Fingerprint fails Fault {
 }
 
 fn Parser.word(edit self, expected: Str) -> Word fails Fault {
+  claim if succeeds { @input.remaining() < (old @input).remaining() }
+
   if @eat("\"") { return Word { text: @rest_of_quotes(), is_quoted: true } }
   run = @run_of(spelling.word_bytes)
   if not spelling.is_bare(run) { fail :malformed(expected) }
