@@ -9,18 +9,50 @@ import ./spelling
 
 // Writes a check, and then all that the type reaches, which has to be defined.
 pub fn of_type(all: Definitions, id: Id, stated: Fingerprint) -> Text {
+  proved require all.is_sound() and all.is_listed(id)
+
   check = "check {spelling.of_type(all.entries[id].name)} {stated}\n"
-  check + lines(all, broken.search(all.entries, [id]))
+  check + lines(all, reached_in_order(all, id))
+}
+
+pub fn of_schema(all: Definitions) -> Text {
+  proved require all.is_sound()
+
+  lines(all, defined_in_order(all))
+}
+
+fn reached_in_order(all: Definitions, start: Id) -> List<Id> {
+  proved require all.is_sound() and all.is_listed(start)
+  claim every name, id in all.ids { result.has(id) == all.reaches(all.entries[start].name, name) }
+  claim are_in_order(all, result)
+
+  var ids = broken.search(all.entries, [start])
+  proof definitions.used_is_listed(all)
+  proof definitions.depends_on_itself(all.entries, start)
+  prove every id in ids { all.is_listed(id) }
+  ids.sort_with((a, b) => all.entries[a].name < all.entries[b].name)
+  ids
 }
 
 // This goes through the names and not the entries, since any number of those may be vacant.
-pub fn of_schema(all: Definitions) -> Text {
-  lines(all, all.ids.values().filter(id => all.entries[id].body is not none))
+fn defined_in_order(all: Definitions) -> List<Id> {
+  proved require all.is_sound()
+  claim every name, id in all.ids { result.has(id) == (all.body_of(name) is not none) }
+  claim are_in_order(all, result)
+
+  var ids = all.ids.values().filter(id => all.entries[id].body is not none)
+  ids.sort_with((a, b) => all.entries[a].name < all.entries[b].name)
+  ids
 }
 
-fn lines(all: Definitions, take ids: List<Id>) -> Text {
-  ids.sort_with((a, b) => all.entries[a].name < all.entries[b].name)
+// Each has a name, and the names rise strictly, so none is there twice.
+spec fn are_in_order(all: Definitions, ids: [Id]) -> Bool {
+  (every id in ids { all.is_listed(id) }) and every second in 0..ids.size {
+    every first in 0..second { all.entries[ids[first]].name < all.entries[ids[second]].name }
+  }
+}
 
+fn lines(all: Definitions, ids: [Id]) -> Text {
   var out = ""
   for id in ids { add_line(edit out, all, id) }
   out
