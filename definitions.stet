@@ -96,6 +96,7 @@ pub fn Definitions.define_all(edit self, other: Definitions) {
   proved require @is_sound() and other.is_sound()
   claim @is_sound() and @has_taken_in(other, old self)
   claim if (old self).has_all_of(other) { identical(self, old self) }
+  claim every name: Text { @keeps_hash_if_unchanged(old self, name) }
 
   for id, entry in other.entries {
     invariant @is_sound() and every name: Text {
@@ -104,6 +105,7 @@ pub fn Definitions.define_all(edit self, other: Definitions) {
     }
 
     invariant if (old self).has_all_of(other) { identical(self, old self) }
+    invariant every name: Text { @keeps_hash_if_unchanged(old self, name) }
 
     body = entry.body else continue
     var mentions = List<Str>()
@@ -116,7 +118,11 @@ pub fn Definitions.define_all(edit self, other: Definitions) {
       mentions.push(other.entries[use.target].name)
     }
 
+    spec before = self
     @define(entry.name, Flattened { body, mentions })
+    prove every name: Text { @keeps_hash_if_unchanged(old self, name) } by {
+      one_more_edit(self, before, old self, entry.name, name)
+    }
   }
 }
 
@@ -341,6 +347,18 @@ pub spec fn Definitions.has_taken_in(self, other: Definitions, before: Definitio
 pub spec fn Definitions.has_all_of(self, other: Definitions) -> Bool {
   every name: Text {
     if other.body_of(name) is not none { @is_defined_as_in(other, name) }
+  }
+}
+
+// After several edits, a type has its old identity if all that it reached is defined as it was, and
+// otherwise has none.
+pub spec fn Definitions.keeps_hash_if_unchanged(self, before: Definitions, name: Str) -> Bool {
+  identical(@known(name), if @is_unchanged_from(before, name) { before.known(name) } else { none })
+}
+
+spec fn Definitions.is_unchanged_from(self, before: Definitions, root: Str) -> Bool {
+  every name: Text {
+    if before.reaches(root, name) { @is_defined_as_in(before, name) }
   }
 }
 

@@ -196,6 +196,10 @@ pub fn Schema.read_text(edit self, text: Str) -> List<Text> fails Refusal {
       and if (old @definitions).has_all_of(contents.definitions) { identical(self, old self) }
   }
 
+  claim if succeeds {
+    every name: Text { @definitions.keeps_hash_if_unchanged(old @definitions, name) }
+  }
+
   contents = reading.accept(text)
   @definitions.define_all(contents.definitions)
   contents.checks.map(check => check.name)

@@ -430,3 +430,72 @@ pub proof fn same_graph_reaches(now: Definitions, before: Definitions, from: Str
     }
   }
 }
+
+// Each name that a type reaches in both is defined alike in both.
+spec fn agree_from(a: Definitions, b: Definitions, root: Str) -> Bool {
+  every name: Text {
+    if a.reaches(root, name) and b.reaches(root, name) { a.is_defined_as_in(b, name) }
+  }
+}
+
+proof fn reaches_next(all: Definitions, root: Str, id: Id, at: Int) {
+  require all.is_sound(), all.is_listed(id), all.reaches(root, all.entries[id].name)
+  require 0 <= at < all.entries[id].uses.size
+  claim all.is_listed(all.entries[id].uses[at].target)
+  claim all.reaches(root, all.entries[all.entries[id].uses[at].target].name)
+
+  used_is_listed(all)
+  depends_on_itself(all.entries, id)
+  if all.ids.get(root) is some(start) {
+    depends_on_next(all.entries, start, id, all.entries[id].uses[at].target)
+  }
+}
+
+proof fn agreeing_lead(a: Definitions, b: Definitions, root: Str, from: Id, to: Id, steps: Int) {
+  require a.is_sound(), b.is_sound(), agree_from(a, b, root), a.is_listed(from)
+  require a.reaches(root, a.entries[from].name), b.reaches(root, a.entries[from].name)
+  require leads_to(a.entries, from, to, steps)
+  decreases steps
+  claim to < a.entries.size and b.reaches(root, a.entries[to].name)
+
+  if from != to
+      and a.entries[from].uses.find_where(use => leads_to(a.entries, use.target, to, steps - 1))
+        is some(at) {
+    prove a.is_defined_as_in(b, a.entries[from].name)
+    reaches_next(a, root, from, at)
+    if b.ids.get(a.entries[from].name) is some(twin) { reaches_next(b, root, twin, at) }
+    agreeing_lead(a, b, root, a.entries[from].uses[at].target, to, steps - 1)
+  }
+}
+
+proof fn agreeing_reach(a: Definitions, b: Definitions, root: Str, to: Str) {
+  require a.is_sound(), b.is_sound()
+  claim if agree_from(a, b, root) and a.reaches(root, to) { b.reaches(root, to) }
+
+  if agree_from(a, b, root) and a.ids.get(root) is some(start) and a.ids.get(to) is some(end) {
+    prove every steps: Steps {
+      if leads_to(a.entries, start, end, steps.count) { b.reaches(root, to) }
+    } by {
+      agreeing_lead(a, b, root, start, end, steps.count)
+    }
+  }
+}
+
+// `edited` has just been defined, for the first time since `first`.
+proof fn one_more_edit(
+  now: Definitions,
+  before: Definitions,
+  first: Definitions,
+  edited: Str,
+  root: Str,
+) {
+  require now.is_sound(), before.is_sound(), first.is_sound()
+  require before.keeps_hash_if_unchanged(first, root), before.is_defined_as_in(first, edited)
+  require identical(now, before)
+    or (now.is_after_edit(before, edited) and not now.is_defined_as_in(before, edited))
+  claim now.keeps_hash_if_unchanged(first, root)
+
+  agreeing_reach(before, first, root, edited)
+  agreeing_reach(first, before, root, edited)
+  agreeing_reach(before, now, root, edited)
+}
