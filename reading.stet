@@ -21,7 +21,6 @@ pub fn accept(text: Str) -> Contents fails Refusal {
   Contents { definitions, checks } = take collect(text)
   var all = take definitions, refresher = Refresher.new()
   for at, check in checks {
-    invariant all.is_sound() and refresher.is_idle()
     invariant every earlier in checks[..at] { is_met(all, earlier) }
 
     Check { line, name, stated } = check

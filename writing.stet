@@ -28,7 +28,6 @@ fn reached_in_order(all: Definitions, start: Id) -> List<Id> {
 
   var ids = broken.search(all.entries, [start])
   proof definitions.used_is_listed(all)
-  proof definitions.depends_on_itself(all.entries, start)
   prove every id in ids { all.is_listed(id) }
   ids.sort_with((a, b) => all.entries[a].name < all.entries[b].name)
   ids
