@@ -40,6 +40,9 @@ put the position in the name, as in `"02 amount"`.
 | `broken_names(name)` | Lists every broken name that the type reaches. It has a fingerprint exactly when there are none. |
 | `all_broken_names()` | Lists those that any definition reaches. `fingerprints()` succeeds exactly when there are none. |
 | `difference(name, other, other_name)` | Returns the shortest `path` and what's at its end on the `left` and `right`, or none. |
+| `type_text(name)` | Writes a check of the type's fingerprint, and all that it reaches. It hashes and fails as `fingerprint` does. |
+| `whole_text()` | Writes every definition, with no check. It never fails, and hashes nothing. |
+| `read_text(text)` | Adds or replaces each of a text's definitions, and returns the names in its checks. A refused text changes nothing. |
 | `hashed_count()` | Says how many times a definition has been hashed. |
 
 Send a fingerprint with `bytes()`, and read one with `Fingerprint.from_bytes`. Two different types
@@ -90,6 +93,49 @@ and not one for each name. A record that mentions 40,000 types, each of which me
 loaded and fingerprinted in 0.04 s. A schema with about as many levels as types is still quadratic:
 a chain of 20,000, each of which reveals only the next, takes 4 s.
 
+## Exchanging definitions
+When two fingerprints disagree, one partner sends its type as text, and the other finds the path.
+
+```stet
+import fares/typeprint { Schema }
+
+fn main() {
+  var airline = Schema.new(), agency = Schema.new()
+  airline.define("Fare", :record([("amount", :unsigned(32)), ("rules", :list(:named("Rule")))]))
+  airline.define("Rule", :record([("carrier", :chars(2)), ("fares", :list(:named("Fare")))]))
+  agency.define("Price", :record([("amount", :unsigned(32)), ("rules", :named("Terms"))]))
+  agency.define("Terms", :list(:record([("carrier", :chars(3)), ("fares", :list(:named("Price")))])))
+
+  // The partners swap eight bytes, which disagree.
+  Console.print("{airline.fingerprint("Fare")}")  // 4caa9182382a6e62
+  Console.print("{agency.fingerprint("Price")}")  // 82eb578267adb432
+
+  // So the agency sends this:
+  //   check Price 82eb578267adb432
+  //   Price = record(amount: unsigned(32), rules: Terms)
+  //   Terms = list(record(carrier: chars(3), fares: list(Price)))
+  text = agency.type_text("Price")
+
+  // The airline reads it into a new schema, where it can't replace any of the airline's own types.
+  var theirs = Schema.new()
+  for name in theirs.read_text(text) {
+    if airline.difference("Fare", theirs, name) is some(found) {
+      Console.print("{found}")  // rules[].carrier: chars(2) versus chars(3)
+    }
+  }
+}
+```
+
+TEXT.md gives the form, for people who edit these files and for partners who use other languages.
+`read_text` fails with a `Refusal`, which has the `line` on which the first faulty definition or
+check begins, and its `fault`. It prints as in `line 3: A is defined twice`.
+
+A definition that's the same as before isn't an edit, so after a file is read again, the schema
+rehashes only what reaches a change. But a check has to be met by its text alone, so **each reading
+hashes all that the text's checks reach,** apart from the schema. That work isn't kept, and isn't in
+`hashed_count()`. The reader sets no limit on a text's size, and a text can take about 100 times its
+size in memory, so limit what you take from outsiders.
+
 ## Speed
 A call's work grows nearly in step with the number of parts, and nothing recurses. These times are
 from test/large.stet on one core, for a million types.
@@ -103,6 +149,10 @@ from test/large.stet on one core, for a million types.
 | Asking for each in turn, on a cycle that reaches an undefined name | 0.4 s |
 | Listing the broken names, on a tangled cycle or a chain of aliases | 0.4 s |
 | Finding a difference that's half a million steps away | 0.2 s |
+| Writing the tangled cycle as text | 1.5 s |
+| Reading that text, with no check | 3 s |
+| Reading it again, with a check of each type | 8 s |
+| Reading, checking and writing a million lists, one inside another | 0.3 s |
 
 An edit to a type on a cycle rehashes the whole cycle, since all of it reaches the edit. In the same
 way, a type that reaches a broken name is searched again after each edit that it reaches. **So
@@ -110,12 +160,12 @@ define all that you can before you ask.** A loader that learns of one missing na
 of `fingerprint` is quadratic, so use `broken_names`, as above.
 
 A schema keeps room for the most names that it has ever held, and `fingerprints()` looks through all
-of it. The lists of broken names don't.
+of it. The lists of broken names and the texts don't.
 
 ## What's proved and what's tested
-The numbers are those of the rules in NOTES.md. Each proof is about calls that return: none says
-that a call ends or can't panic. Indexes and arithmetic are checked at run time where the compiler
-can't show that they're safe.
+The numbers are those of the rules in NOTES.md. Each proof is about calls that return: only rule
+12's says that a call ends or can't panic. Indexes and arithmetic are checked at run time where the
+compiler can't show that they're safe.
 
 **1. The same structure gets the same fingerprint.** It's proved that a definition is stored with
 just its own fields, sorted by name, however they were declared. That aliases, unrolling and the
@@ -168,6 +218,26 @@ compiler checks.
 or `fingerprints` has succeeded, its list has no undefined name (proved.stet). That it has no alias
 loop either, and that a failure is always one of the list's entries, is only tested: on random
 edits, and on every schema of three names that are undefined, text, aliases or records of two names.
+
+**9. What's written reads back the same.** This is only tested, on random schemas with odd names and
+broken ones. The writer and the reader are each compared with a slow model (tests/text_model.tests),
+the reader also on texts that are laid out another way, damaged or cut short.
+
+**10. What's written depends only on the definitions.** It's proved that the writer picks just the
+names that the type reaches, or for a whole text just those that are defined, each once and in the
+order of their bytes (writing.stet). The lines that it writes for them are only tested.
+
+**11. A refused text changes nothing, and an accepted one keeps its checks.** It's proved that a
+refusal leaves the schema just as it was. After an accepted text, it's proved that each definition
+that was parsed is in the schema, that no other has changed, and that the hashes of just the types
+that reach a change were discarded. It's also proved that each check that was parsed has the
+fingerprint that its type got among the text's own definitions (reading.stet). That the schema then
+gives the same one is only tested, as rule 4 is. So are what a text is parsed as, which texts are
+refused, and the line that's given.
+
+**12. No text crashes the reader.** It's proved that parsing a definition or a check always ends, and
+never panics or overflows the stack, short of running out of memory (parsing.stet). Storing and
+hashing what was parsed are only tested, on texts up to a million levels deep, and so is speed.
 
 It's also proved that a definition with no repeated field name is accepted, that a refused one
 changes nothing, that a fingerprint comes back from its bytes unchanged, and that `from_bytes`
