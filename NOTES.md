@@ -1,11 +1,11 @@
 # Notes
 
 ## Open questions
-- Should a control character that's typed straight into quotes, such as a tab, be accepted? For now
-  it's refused, and has to be written `\x09`, since nobody could see it in the name.
-- Should reading a file again spare the hashing that judges its checks? For now a text's checks are
-  judged apart from the schema, so all that they reach is hashed on every reading. The schema keeps
-  none of that, and `hashed_count` leaves it out.
+- Should filling gaps accept a text whose checked type would get another fingerprint here, or none,
+  because of a definition of ours that stays? A partner's checked Fare that brings a different Rule
+  is such a text. The ticket would accept it and list Rule as a conflict, but rule 11 says that a
+  checked type then has its stated fingerprint. For now rule 11 wins, and the text is refused at that
+  check's line. Any other conflict is only listed. To accept these too, limit rule 11 to `read_text`.
 
 ## Rules that must always hold
 1. Two types with the same structure get the same fingerprint, whatever order they were declared
@@ -29,9 +29,13 @@
 10. What's written depends only on the definitions that it covers, and never on their order, on
     earlier edits or on what was asked before.
 11. A refused text changes nothing. After an accepted one, each checked type has the fingerprint
-    that its check states.
+    that its check states. This holds for both ways of reading.
 12. No text crashes the reader, however deep it nests. Apart from hashing, the time to read or write
     grows nearly in step with the text's size.
+13. Filling gaps changes no definition that the schema had. A type that had a fingerprint keeps it,
+    and isn't hashed again.
+14. Filling gaps from the same text twice in a row gives the same answer, and the second time
+    changes nothing.
 
 ## Other rules
 - Field names and type names are compared byte for byte, with no folding of case or Unicode. Any
@@ -61,8 +65,12 @@
 - Defining a type again as it was isn't an edit, and rehashes nothing.
 - `fingerprints()` lists the types in no particular order.
 - A number in a text may have leading zeros, and `\x` may be read for any character up to 7f.
+- A raw control character within quotes, such as a tab, is refused, and has to be written as `\x09`.
 - A carriage return ends a line only before a line feed, or as the text's last byte. Anywhere else
   but in a comment it's refused, and so is a byte order mark.
 - A type may be checked more than once. Each check is judged, and each gives its name to the result.
 - Of a name's two definitions in one text, the second is the faulty one. If one definition has
   several faults, the refusal may give any of them.
+- Filling gaps refuses all that `read_text` does, with the same refusal, even for a fault in a
+  definition that would be passed over. Only a text with no such fault is refused for a conflict,
+  and then at the first check that wouldn't hold.
