@@ -47,6 +47,11 @@ pub fn Definitions.id(self, name: Str) -> Id fails Unresolved {
   @ids.get(name) else fail :undefined(name)
 }
 
+// A name that's only mentioned has an id, but isn't defined.
+pub fn Definitions.defines(self, name: Str) -> Bool {
+  @ids.get(name) is some(id) and @entries[id].body is not none
+}
+
 pub fn Definitions.body(self, id: Id) -> read Body fails Unresolved {
   @entries[id].body else fail :undefined(@entries[id].name)
 }
@@ -59,6 +64,21 @@ pub fn Definitions.identity(self, id: Id) -> read Identity? {
 pub fn Definitions.problem(self, culprit: Id) -> Unresolved {
   entry = @entries[culprit]
   if entry.body is none { :undefined(entry.name) } else { :alias_loop(entry.name) }
+}
+
+// Returns a definition in the form that `define` takes, or none if the name isn't defined.
+pub fn Definitions.flattened(self, id: Id) -> Flattened? {
+  entry = @entries[id]
+  body = try entry.body
+  var mentions = List<Str>()
+  for at, use in entry.uses {
+    invariant mentions.size == at
+    invariant every done in 0..at { mentions[done] == @entries[entry.uses[done].target].name }
+
+    mentions.push(@entries[use.target].name)
+  }
+
+  Flattened { body, mentions }
 }
 
 pub fn Definitions.define(edit self, name: Str, take flat: Flattened) {
@@ -107,19 +127,9 @@ pub fn Definitions.define_all(edit self, other: Definitions) {
     invariant if (old self).has_all_of(other) { identical(self, old self) }
     invariant every name: Text { @keeps_hash_if_unchanged(old self, name) }
 
-    body = entry.body else continue
-    var mentions = List<Str>()
-    for at, use in entry.uses {
-      invariant mentions.size == at
-      invariant every done in 0..at {
-        mentions[done] == other.entries[entry.uses[done].target].name
-      }
-
-      mentions.push(other.entries[use.target].name)
-    }
-
+    flat = other.flattened(u32(id)) else continue
     spec before = self
-    @define(entry.name, Flattened { body, mentions })
+    @define(entry.name, flat)
     prove every name: Text { @keeps_hash_if_unchanged(old self, name) } by {
       one_more_edit(self, before, old self, entry.name, name)
     }

@@ -53,10 +53,7 @@ fn Contents.add(edit self, statement: Statement, line: Int) fails Fault {
   match statement {
     :check(name, stated) => @checks.push(Check { line, name, stated })
     :definition(name, whole) => {
-      if @definitions.ids.get(name) is some(id) and @definitions.entries[id].body is not none {
-        fail :defined_twice(name)
-      }
-
+      if @definitions.defines(name) { fail :defined_twice(name) }
       flat = body.flatten(whole) catch repeated { fail :repeated_field(repeated.name) }
       @definitions.define(name, flat)
     }
