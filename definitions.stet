@@ -136,6 +136,33 @@ pub fn Definitions.define_all(edit self, other: Definitions) {
   }
 }
 
+// Defines each name that `other` does and this doesn't, as it's defined there.
+pub fn Definitions.define_missing(edit self, other: Definitions) {
+  proved require @is_sound() and other.is_sound()
+  claim @is_sound()
+
+  for id, entry in other.entries {
+    if @defines(entry.name) { continue }
+    flat = other.flattened(u32(id)) else continue
+    @define(entry.name, flat)
+  }
+}
+
+// Lists the names that both define, and that `define_all` would edit, in the order of their bytes.
+pub fn Definitions.conflicts_with(self, other: Definitions) -> List<Text> {
+  proved require @is_sound() and other.is_sound()
+
+  var names = List<Text>()
+  for id, entry in other.entries {
+    if not @defines(entry.name) { continue }
+    flat = other.flattened(u32(id)) else continue
+    if not @is_defined_as(@ids[entry.name], flat) { names.push(entry.name) }
+  }
+
+  names.sort()
+  names
+}
+
 // Returns false if the name wasn't defined.
 pub fn Definitions.remove(edit self, name: Str) -> Bool {
   proved require @is_sound()

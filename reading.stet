@@ -60,7 +60,7 @@ fn Contents.add(edit self, statement: Statement, line: Int) fails Fault {
   }
 }
 
-fn fingerprint_in(edit all: Definitions, edit refresher: Refresher, name: Str) -> Fingerprint
+pub fn fingerprint_in(edit all: Definitions, edit refresher: Refresher, name: Str) -> Fingerprint
     fails Unresolved {
   proved require all.is_sound() and refresher.is_idle()
   claim all.is_sound() and refresher.is_idle()

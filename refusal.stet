@@ -18,6 +18,9 @@ pub type Fault =
   | defined_twice(Text)
   | wrong_fingerprint(Text, Fingerprint)  // The text gives this checked type this one instead.
   | no_fingerprint(Text, Unresolved)      // In the text, this checked type reaches a broken name.
+  // Only filling gaps gives this. The text meets this type's check, but the type reaches a conflict
+  // that would leave it with another fingerprint in the schema, or with none.
+  | check_conflicts(Text)
 
 // Names come from outsiders, so they're spelled as in a text, where none can break a line.
 pub Fault is Shown {
@@ -38,6 +41,8 @@ pub Fault is Shown {
 
         "{spelling.of_type(name)} can't be checked, since {reason}"
       }
+      :check_conflicts(name) =>
+        "{spelling.of_type(name)} wouldn't have the stated fingerprint, since it reaches a conflict"
     }
   }
 }

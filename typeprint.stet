@@ -10,6 +10,7 @@ import ./body
 import ./broken
 import ./definitions { Definitions }
 import ./difference
+import ./filling
 import ./fingerprint
 import ./paths
 import ./reading
@@ -29,6 +30,7 @@ pub type DuplicateField = types.DuplicateField
 pub type Unresolved = types.Unresolved
 pub type Refusal = refusal.Refusal
 pub type Fault = refusal.Fault
+pub type Filled = filling.Filled
 
 // A set of named definitions, which remembers what it has hashed.
 pub type Schema { definitions: Definitions, refresher: Refresher }
@@ -203,6 +205,19 @@ pub fn Schema.read_text(edit self, text: Str) -> List<Text> fails Refusal {
   contents = reading.accept(text)
   @definitions.define_all(contents.definitions)
   contents.checks.map(check => check.name)
+}
+
+// Takes in just those of a text's definitions whose names aren't defined here. It refuses all that
+// `read_text` does, and also a text with a check that wouldn't hold here, because a definition of
+// ours stays. A refused text changes nothing.
+pub fn Schema.fill_gaps(edit self, text: Str) -> Filled fails Refusal {
+  contents = reading.accept(text)
+  conflicts = @definitions.conflicts_with(contents.definitions)
+
+  // With no conflict, all that a check reaches will be defined as in the text, which has met it.
+  if not conflicts.is_empty() { filling.judge_checks(@definitions, contents) }
+  @definitions.define_missing(contents.definitions)
+  Filled { checked: contents.checks.map(check => check.name), conflicts }
 }
 
 fn Schema.fingerprint_of(edit self, id: definitions.Id) -> Fingerprint fails Unresolved {

@@ -1,0 +1,135 @@
+// Rules 11, 13 and 14, on the texts that fill a schema's gaps.
+import typeprint { Filled, Refusal, Schema }
+import ./text_samples { airline, cents_line, fare_check, fare_line, route_line, rule_line }
+
+const airline_text: Text = cents_line + fare_line + route_line + rule_line
+const fare_text: Text = fare_check + cents_line + fare_line + rule_line
+const agency_text = """
+  check Price 82eb578267adb432
+  Price = record(amount: unsigned(32), rules: Terms)
+  Terms = list(record(carrier: chars(3), fares: list(Price)))
+
+  """
+
+fn schema_of(text: Str) -> Schema {
+  var schema = Schema.new()
+  _ = schema.read_text(text)
+  schema
+}
+
+test "only what's missing is added, and nothing is hashed again" {
+  var schema = airline()
+  _ = schema.fingerprints()
+  expect schema.hashed_count() == 4
+
+  text = "Cents = unsigned(64)\nTax = record(code: chars(2), amount: Cents)\n" + route_line
+  expect schema.fill_gaps(text) == Filled { checked: [], conflicts: ["Cents"] }
+  expect schema.whole_text() == airline_text + "Tax = record(amount: Cents, code: chars(2))\n"
+
+  all = schema.fingerprints()
+  expect schema.hashed_count() == 5
+  expect "{all["Fare"]} {all["Tax"]}" == "4caa9182382a6e62 29366ff75142cdef"
+}
+
+test "a partner's type can be compared with ours in one schema" {
+  var schema = airline()
+  for _ in 0..2 {
+    expect schema.fill_gaps(agency_text) == Filled { checked: ["Price"], conflicts: [] }
+    found = schema.difference("Fare", schema, "Price") else panic("they differ")
+    expect "{found}" == "rules[].carrier: chars(2) versus chars(3)"
+  }
+}
+
+test "a name that was removed is a gap, though it's still mentioned" {
+  var schema = airline()
+  text = schema.type_text("Fare")
+  expect schema.remove("Cents")
+  if each(false, true) { expect schema.fingerprint("Fare") fails :undefined("Cents") }
+  expect schema.fill_gaps(text) == Filled { checked: ["Fare"], conflicts: [] }
+  expect schema.all_broken_names().is_empty()
+  expect "{schema.fingerprint("Fare")}" == "4caa9182382a6e62"
+}
+
+test "a conflict is what ordinary reading would count as an edit" {
+  var schema = airline()
+  text = """
+    Rule = record("fares": list(Fare), carrier: chars(2))
+    Fare = record(amount: unsigned(32), rules: list(Rule))
+    Cents = signed(32)
+    """
+  expect schema.fill_gaps(text).conflicts == ["Cents", "Fare"]
+  expect schema.whole_text() == airline_text
+}
+
+test "conflicts are sorted by their bytes, and a name that the text only mentions isn't one" {
+  ours = "\"é\" = A\nb = A\nZ = A\n\"\" = A\nA = text\nB = text\n"
+  var schema = schema_of(ours)
+  theirs = "b = B\n\"é\" = B\n\"\" = B\nZ = B\n"
+  expect schema.fill_gaps(theirs).conflicts == ["", "Z", "b", "é"]
+}
+
+test "ours stays even if it's broken" {
+  var schema = schema_of("A = A")
+  expect schema.fill_gaps("A = text\nB = list(A)") == Filled { checked: [], conflicts: ["A"] }
+  expect schema.whole_text() == "A = A\nB = list(A)\n"
+  expect schema.all_broken_names() == [:alias_loop("A")]
+}
+
+// Returns why the airline refuses a text, having seen that this changes nothing.
+fn refused(text: Str) -> Text {
+  var schema = airline()
+  before = schema.fingerprints()
+  _ = schema.fill_gaps(text) catch refusal {
+    expect schema.whole_text() == airline_text
+    expect schema.fingerprints() == before and schema.hashed_count() == 4
+    return "{refusal}"
+  }
+
+  panic("the text was accepted")
+}
+
+// This is a partner's Fare, with a Rule of its own.
+const other_fare: Text =
+  "check Fare 82eb578267adb432\n" + cents_line + fare_line + rule_line.replace("(2)", "(3)")
+
+test refused {
+  "Tax = text\nCents = chars(4294967296)"     => "line 2: a number is over 4294967295"
+  "Cents = text\nCents = text"                => "line 2: Cents is defined twice"
+  "Tax = text\ncheck Tax 0000000000000000"    =>
+    "line 2: Tax has the fingerprint 406a202b87a1b639, and not the stated one"
+  "Cents = record(a: text, a: text)"          => "line 1: two fields are named a"
+  fare_check                                  => "line 1: Fare can't be checked, since the text doesn't define Fare"
+  "Tax = text\n" + other_fare                 =>
+    "line 2: Fare wouldn't have the stated fingerprint, since it reaches a conflict"
+  "check Cents fc82b8eed253c995\ncheck Tax 406a202b87a1b639\nTax = Route\nRoute = text\n"
+    + other_fare                              => "line 2: Tax wouldn't have the stated fingerprint, since it reaches a conflict"
+  other_fare + "check Cents 0000000000000000" =>
+    "line 5: Cents has the fingerprint fc82b8eed253c995, and not the stated one"
+}
+
+test "a checked type mustn't reach a name of ours that would stay broken" {
+  ours = each("A = A\n", "A = Nope\n", "A = B\n")
+  var schema = schema_of(ours)
+  expect schema.fill_gaps("B = A\nA = text\ncheck B 406a202b87a1b639") fails Refusal {
+    line: 3,
+    fault: :check_conflicts("B"),
+  }
+
+  expect schema.whole_text() == ours
+}
+
+test "a conflict that no check reaches is only listed" {
+  var schema = airline()
+  expect schema.fill_gaps(agency_text + "Rule = Terms")
+    == Filled { checked: ["Price"], conflicts: ["Rule"] }
+  expect "{schema.fingerprint("Price")}" == "82eb578267adb432" and schema.hashed_count() == 2
+}
+
+test "so is one that leaves the checked type with its stated fingerprint" {
+  // Our Cents has the text's structure, once the text has filled the gap that it leads to.
+  var schema = schema_of("Cents = Money\nMoney = Word")
+  expect schema.fill_gaps(fare_text + "Word = unsigned(32)")
+    == Filled { checked: ["Fare"], conflicts: ["Cents"] }
+  expect schema.hashed_count() == 0
+  expect "{schema.fingerprint("Fare")}" == "4caa9182382a6e62"
+}
