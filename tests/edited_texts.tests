@@ -1,6 +1,6 @@
 // Texts that people have laid out their own way, or have damaged, are compared with the model.
 import random { Rng }
-import typeprint { Schema }
+import typeprint { Filled, Schema }
 import ./model
 import ./samples { Style }
 import ./text_model
@@ -122,6 +122,19 @@ fn is_read_as_in_model(edit rng: Rng, style: Style, text: Str) -> Bool {
   is_accepted
 }
 
+// An empty schema has nothing but gaps, so both ways of reading agree there, even on a refusal.
+fn expect_filled_as_read(text: Str) {
+  var filled = Schema.new(), plain = Schema.new()
+  {
+    checked = plain.read_text(text)
+    expect filled.fill_gaps(text) == Filled { checked, conflicts: [] }
+  } catch refusal {
+    expect filled.fill_gaps(text) fails refusal
+  }
+
+  expect filled.whole_text() == plain.whole_text()
+}
+
 test "layout doesn't change what a text says" (seed: u64) {
   var rng = random.new(seed), plain = Schema.new(), edited = Schema.new()
   style = text_samples.any_style(edit rng)
@@ -146,4 +159,11 @@ test "so is a text that's cut short anywhere" {
   var rng = random.new(0)
   text = text_samples.odd_text.first_bytes(each(0..text_samples.odd_text.size))
   _ = is_read_as_in_model(edit rng, text_samples.any_style(edit rng), text)
+}
+
+test "an empty schema's gaps are filled just as a text is read, damaged or not" (seed: u64) {
+  var rng = random.new(seed)
+  text = any_text(edit rng, text_samples.any_style(edit rng))
+  expect_filled_as_read(laid_out(edit rng, text))
+  for _ in 0..5 { expect_filled_as_read(damaged(edit rng, text)) }
 }

@@ -1,5 +1,9 @@
 // Rules 11, 13 and 14, on the texts that fill a schema's gaps.
+import random { Rng }
 import typeprint { Filled, Refusal, Schema }
+import ./model { Definitions }
+import ./samples
+import ./text_model
 import ./text_samples { airline, cents_line, fare_check, fare_line, route_line, rule_line }
 
 const airline_text: Text = cents_line + fare_line + route_line + rule_line
@@ -132,4 +136,70 @@ test "so is one that leaves the checked type with its stated fingerprint" {
     == Filled { checked: ["Fare"], conflicts: ["Cents"] }
   expect schema.hashed_count() == 0
   expect "{schema.fingerprint("Fare")}" == "4caa9182382a6e62"
+}
+
+// Fills the gaps twice, in a schema that has these definitions and has hashed some of them.
+fn compare_with_model(edit rng: Rng, ours: Definitions, text: Str) {
+  var schema = samples.schema_of(ours)
+  known = Map.of_pairs(ours.keys().filter(_ => rng.chance(0.5)).filter_map(name => {
+    (name, schema.fingerprint(name) catch _ { return none })
+  }))
+
+  count = schema.hashed_count()
+  var definitions = copy ours
+  {
+    filling = text_model.filling_of(ours, text)
+    answer = Filled { checked: filling.checked, conflicts: filling.conflicts }
+    for _ in 0..2 { expect schema.fill_gaps(text) == answer }
+    definitions = filling.definitions
+  } catch text_model.RefusedAt { line } {
+    for _ in 0..2 { expect schema.fill_gaps(text) fails Refusal { line, .. } }
+  }
+
+  expect schema.whole_text() == text_model.whole_text(definitions)
+  for name, before in known { expect schema.fingerprint(name) == before }
+  expect schema.hashed_count() == count
+
+  // No failure that was remembered outlives its gap.
+  var fresh = samples.schema_of(definitions)
+  for name, _ in definitions {
+    found = some(schema.fingerprint(name)) catch _ { none }
+    expect found == (some(fresh.fingerprint(name)) catch _ { none })
+  }
+}
+
+// Writes all of these definitions in any order, with a check of some of the types.
+fn checked_text(edit rng: Rng, definitions: Definitions) -> Text {
+  var schema = samples.schema_of(definitions)
+  var lines = schema.whole_text().lines().map(line => "{line}")
+  for name, _ in definitions {
+    text = schema.type_text(name) catch _ { continue }
+    if rng.chance(0.3) { lines.push(text.cut('\n').0) }
+  }
+
+  rng.shuffle(edit lines)
+  lines.join("\n")
+}
+
+test "gaps are filled as in the model, with odd names and broken ones" (seed: u64) {
+  var rng = random.new(seed), ours = Schema.new(), theirs = Schema.new()
+  style = text_samples.any_style(edit rng)
+  text = checked_text(edit rng, text_samples.edit_at_random(edit rng, edit theirs, style))
+  compare_with_model(edit rng, text_samples.edit_at_random(edit rng, edit ours, style), text)
+}
+
+// Each side writes the same cycles its own way, so most conflicts spoil no check, and a few do.
+test "so they are between partners who nearly agree" (seed: u64) {
+  var rng = random.new(seed)
+  spelling = samples.any_spelling(edit rng)
+  originals = samples.any_definitions(edit rng, spelling)
+  text = checked_text(edit rng, samples.with_twins(edit rng, originals, "'"))
+  var ours = samples.with_twins(edit rng, originals, "'")
+  style = samples.Style { names: ours.keys() + ["Nope"], spelling, variety: 0.3 }
+  ours.retain((_, _) => rng.chance(0.7))
+  if rng.chance(0.5) {
+    ours[samples.pick(edit rng, style.names)] = text_samples.any_type(edit rng, style)
+  }
+
+  compare_with_model(edit rng, ours, text)
 }

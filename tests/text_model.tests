@@ -217,12 +217,35 @@ pub fn reading_of(text: Str) -> Reading {
     if reading.add_statement(edit tokens, line) != true { fail RefusedAt { line } }
   }
 
-  for Check { name, stated, line } in reading.checks {
-    if not model.broken_names(reading.definitions, [name]).is_empty()
-        or fingerprint_of(reading.definitions, name) != stated {
+  judge(reading.definitions, reading.checks)
+  reading
+}
+
+fn judge(definitions: Definitions, checks: [Check]) {
+  for Check { name, stated, line } in checks {
+    if not model.broken_names(definitions, [name]).is_empty()
+        or fingerprint_of(definitions, name) != stated {
       fail RefusedAt { line }
     }
   }
+}
 
-  reading
+// `definitions` are the schema's, once its gaps are filled.
+pub data Filling { definitions: Definitions, checked: List<Text>, conflicts: List<Text> }
+
+pub fn filling_of(ours: Definitions, text: Str) -> Filling {
+  reading = reading_of(text)
+  var definitions = copy ours, conflicts = List<Text>()
+  for name, whole in reading.definitions {
+    if not ours.has(name) {
+      definitions[name] = whole
+    } else if not is_same(ours[name], whole) {
+      conflicts.push(name)
+    }
+  }
+
+  // Rule 11 holds for this way of reading too.
+  judge(definitions, reading.checks)
+  checked = reading.checks.map(check => check.name)
+  Filling { definitions, checked, conflicts: conflicts.sorted() }
 }
