@@ -2,7 +2,7 @@
 // if a step were quadratic or recursive, and one that's far too slow fails. An argument sets the
 // number of types.
 import random
-import typeprint { Field, Schema, Type, Unresolved }
+import typeprint { Field, Filled, Schema, Type, Unresolved }
 
 data WrongAnswer { about: Text }
 
@@ -174,13 +174,18 @@ fn loops_on_a_hub(size: Int) {
 }
 
 // This is FORMAT.md's last example, whose positions don't fit in 16 bits.
-fn published_ring() {
+fn numbered_ring() -> Schema {
   var schema = Schema.new()
   size = 70_000
   for at in 0..size {
     schema.define("T{at}", :array(u32(at), :named("T{(at + 1) % size}")))
   }
 
+  schema
+}
+
+fn published_ring() {
+  var schema = numbered_ring()
   check("{schema.fingerprint("T38634")}" == "f82d98acc7f74ae1", "the published ring")
 }
 
@@ -391,6 +396,13 @@ fn owners_texts() {
     check(schema.read_text(deep) == ["Deep"] and schema.type_text("Deep") == deep, "a deep text")
   })
 
+  within_ten_seconds("fill a gap with them, through a conflict", () => {
+    var schema = Schema.new()
+    schema.define("Item", :named("Word"))
+    text = deep.replace("text", "Item") + "Item = text\nWord = text"
+    check(schema.fill_gaps(text) == Filled { checked: ["Deep"], conflicts: ["Item"] }, "a deep gap")
+  })
+
   within_ten_seconds("refuse them without the last parenthesis", () => {
     check(refused_line(deep.trim_suffix(")\n") + "\n") == 2, "an unclosed text")
   })
@@ -399,6 +411,71 @@ fn owners_texts() {
   within_ten_seconds("read a checked ring of 70,000 definitions", () => {
     var schema = Schema.new()
     check(schema.read_text("check T38634 f82d98acc7f74ae1\n{ring}") == ["T38634"], "a ring's text")
+  })
+}
+
+// Says on which line filling a schema's gaps is refused.
+fn unfilled_line(edit schema: Schema, text: Str) -> Int? {
+  _ = schema.fill_gaps(text) catch refusal { return refusal.line }
+  none
+}
+
+fn tangled_gaps(size: Int) {
+  var rng = random.new(5), theirs = Schema.new(), ours = Schema.new()
+  for at in 0..size {
+    theirs.define("Fare {at}", fare(at, (at + 1) % size, rng.below(size)))
+  }
+
+  text = theirs.whole_text()
+  timed("fill an empty schema's gaps with a tangled cycle", () => {
+    check(ours.fill_gaps(text).conflicts.is_empty(), "an empty schema's conflicts")
+  })
+
+  all = theirs.fingerprints()
+  checked = all.map((name, found) => "check \"{name}\" {found}\n").join("") + text
+
+  // Each of ours becomes an alias for the same structure.
+  _ = ours.read_text(text.lines().map(line => "\"Our {line[1..]}\n").join(""))
+  for at in 0..size { ours.define("Fare {at}", :named("Our Fare {at}")) }
+  timed("fill them again, with each type checked and a conflict", () => {
+    filled = Filled { checked: all.keys(), conflicts: all.keys().sorted() }
+    check(ours.fill_gaps(checked) == filled, "a tangle's conflicts")
+  })
+
+  timed("refuse a small text whose check leads into that cycle", () => {
+    small = "\"Fare 0\" = text\ncheck \"Fare 0\" 406a202b87a1b639"
+    check(unfilled_line(edit ours, small) == 2, "a check that wouldn't hold")
+  })
+
+  check(ours.hashed_count() == 0, "what filling gaps hashes")
+}
+
+// The first of these, and its time limit, are the owner's.
+fn gaps_beside_a_ring() {
+  var schema = numbered_ring()
+  text = """
+    check Price 82eb578267adb432
+    Price = record(amount: unsigned(32), rules: Terms)
+    Terms = list(record(carrier: chars(3), fares: list(Price)))
+
+    """
+  within_ten_seconds("fill gaps 20,000 times beside a ring of 70,000", () => {
+    for _ in 0..20_000 {
+      check(schema.fill_gaps(text) == Filled { checked: ["Price"], conflicts: [] }, "a small text")
+    }
+  })
+
+  within_ten_seconds("the same with a conflict that no check reaches", () => {
+    for _ in 0..20_000 {
+      check(schema.fill_gaps(text + "T0 = text").conflicts == ["T0"], "a small conflict")
+    }
+  })
+
+  schema.define("Terms", :text)
+  within_ten_seconds("the same with one that's refused", () => {
+    for _ in 0..20_000 {
+      check(unfilled_line(edit schema, text) == 1, "a small refusal")
+    }
   })
 }
 
@@ -428,4 +505,6 @@ fn main() {
   tangled_text(size)
   awkward_texts(size)
   owners_texts()
+  tangled_gaps(size)
+  gaps_beside_a_ring()
 }
