@@ -49,6 +49,8 @@ pub fn Definitions.id(self, name: Str) -> Id fails Unresolved {
 
 // A name that's only mentioned has an id, but isn't defined.
 pub fn Definitions.defines(self, name: Str) -> Bool {
+  claim result == (@body_of(name) is not none)
+
   @ids.get(name) is some(id) and @entries[id].body is not none
 }
 
@@ -68,6 +70,10 @@ pub fn Definitions.problem(self, culprit: Id) -> Unresolved {
 
 // Returns a definition in the form that `define` takes, or none if the name isn't defined.
 pub fn Definitions.flattened(self, id: Id) -> Flattened? {
+  proved require @is_sound() and id < @entries.size
+  claim (result is none) == (@entries[id].body is none)
+  claim if result is some(flat) { @has_definition(@entries[id].name, flat) }
+
   entry = @entries[id]
   body = try entry.body
   var mentions = List<Str>()
@@ -139,11 +145,24 @@ pub fn Definitions.define_all(edit self, other: Definitions) {
 // Defines each name that `other` does and this doesn't, as it's defined there.
 pub fn Definitions.define_missing(edit self, other: Definitions) {
   proved require @is_sound() and other.is_sound()
-  claim @is_sound()
+  claim @is_sound() and @has_filled_gaps(other, old self)
+  claim if (old self).has_no_gap_for(other) { identical(self, old self) }
+  claim every name: Text { identical(@known(name), (old self).known(name)) }
 
   for id, entry in other.entries {
+    invariant @is_sound() and every name: Text {
+      is_done = (old self).is_gap_for(other, name) and other.ids.get(name) is some(at) and at < id
+      if is_done { @is_defined_as_in(other, name) } else { @is_defined_as_in(old self, name) }
+    }
+
+    invariant if (old self).has_no_gap_for(other) { identical(self, old self) }
+    invariant every name: Text { identical(@known(name), (old self).known(name)) }
+
     if @defines(entry.name) { continue }
     flat = other.flattened(u32(id)) else continue
+
+    // Nothing that has been hashed reaches an undefined name.
+    proof edit_is_complete(self, entry.name)
     @define(entry.name, flat)
   }
 }
@@ -151,9 +170,19 @@ pub fn Definitions.define_missing(edit self, other: Definitions) {
 // Lists the names that both define, and that `define_all` would edit, in the order of their bytes.
 pub fn Definitions.conflicts_with(self, other: Definitions) -> List<Text> {
   proved require @is_sound() and other.is_sound()
+  claim every name: Text { result.has(name) == @is_conflict(other, name) }
+  claim are_in_order(result)
 
   var names = List<Text>()
   for id, entry in other.entries {
+    invariant every name: Text {
+      names.has(name) == (@is_conflict(other, name) and other.ids.get(name) is some(at) and at < id)
+    }
+
+    invariant every second in 0..names.size {
+      every first in 0..second { names[first] != names[second] }
+    }
+
     if not @defines(entry.name) { continue }
     flat = other.flattened(u32(id)) else continue
     if not @is_defined_as(@ids[entry.name], flat) { names.push(entry.name) }
@@ -384,6 +413,38 @@ pub spec fn Definitions.has_taken_in(self, other: Definitions, before: Definitio
 pub spec fn Definitions.has_all_of(self, other: Definitions) -> Bool {
   every name: Text {
     if other.body_of(name) is not none { @is_defined_as_in(other, name) }
+  }
+}
+
+pub spec fn Definitions.is_gap_for(self, other: Definitions, name: Str) -> Bool {
+  @body_of(name) is none and other.body_of(name) is not none
+}
+
+pub spec fn Definitions.has_no_gap_for(self, other: Definitions) -> Bool {
+  every name: Text { not @is_gap_for(other, name) }
+}
+
+// Each gap is now defined as in `other`, and every other name as it was before.
+pub spec fn Definitions.has_filled_gaps(self, other: Definitions, before: Definitions) -> Bool {
+  every name: Text {
+    if before.is_gap_for(other, name) {
+      @is_defined_as_in(other, name)
+    } else {
+      @is_defined_as_in(before, name)
+    }
+  }
+}
+
+pub spec fn Definitions.is_conflict(self, other: Definitions, name: Str) -> Bool {
+  @body_of(name) is not none
+    and other.body_of(name) is not none
+    and not @is_defined_as_in(other, name)
+}
+
+// The names rise strictly, so none is there twice.
+pub spec fn are_in_order(names: [Text]) -> Bool {
+  every second in 0..names.size {
+    every first in 0..second { names[first] < names[second] }
   }
 }
 

@@ -13,6 +13,8 @@ pub data Filled {
 
 // A conflict needn't spoil a check that reaches it, since ours may have the same structure.
 pub fn judge_checks(ours: Definitions, contents: Contents) fails Refusal {
+  proved require ours.is_sound()
+
   var all = preview(ours, contents), refresher = Refresher.new()
   for Check { line, name, stated } in contents.checks {
     is_met = (reading.fingerprint_in(edit all, edit refresher, name) == stated) catch _ { false }
@@ -23,6 +25,8 @@ pub fn judge_checks(ours: Definitions, contents: Contents) fails Refusal {
 // Returns all that the checked types would reach once the gaps were filled. The rest of the schema
 // costs nothing, however large it is.
 fn preview(ours: Definitions, contents: Contents) -> Definitions {
+  proved require ours.is_sound()
+
   var all = Definitions.new(), waiting = List<Str>()
   for check in contents.checks { waiting.push(check.name) }
   while waiting.pop() is some(name) {
@@ -35,4 +39,8 @@ fn preview(ours: Definitions, contents: Contents) -> Definitions {
   all
 }
 
-fn definition_in(all: Definitions, name: Str) -> Flattened? { all.flattened(try all.ids.get(name)) }
+fn definition_in(all: Definitions, name: Str) -> Flattened? {
+  proved require all.is_sound()
+
+  all.flattened(try all.ids.get(name))
+}

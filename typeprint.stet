@@ -211,6 +211,31 @@ pub fn Schema.read_text(edit self, text: Str) -> List<Text> fails Refusal {
 // `read_text` does, and also a text with a check that wouldn't hold here, because a definition of
 // ours stays. A refused text changes nothing.
 pub fn Schema.fill_gaps(edit self, text: Str) -> Filled fails Refusal {
+  claim if fails { identical(self, old self) }
+  claim if succeeds {
+    contents = reading.accept(text)
+    @definitions.has_filled_gaps(contents.definitions, old @definitions)
+      and result.checked == contents.checks.map(check => check.name)
+      and definitions.are_in_order(result.conflicts)
+      and (every name: Text {
+        result.conflicts.has(name) == (old @definitions).is_conflict(contents.definitions, name)
+      })
+      and if (old @definitions).has_no_gap_for(contents.definitions) { identical(self, old self) }
+  }
+
+  // Whatever the text says, none of our definitions changes, and no hash is discarded or made.
+  claim every name: Text {
+    if (old @definitions).body_of(name) is not none {
+      @definitions.is_defined_as_in(old @definitions, name)
+    }
+  }
+
+  claim every name: Text {
+    identical(@definitions.known(name), (old @definitions).known(name))
+  }
+
+  claim @hashed_count() == (old self).hashed_count()
+
   contents = reading.accept(text)
   conflicts = @definitions.conflicts_with(contents.definitions)
 
