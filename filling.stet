@@ -11,25 +11,39 @@ pub data Filled {
   conflicts: List<Text>,  // The names passed over though ours differ, in the order of their bytes.
 }
 
-// A conflict needn't spoil a check that reaches it, since ours may have the same structure.
-pub fn judge_checks(ours: Definitions, contents: Contents) fails Refusal {
+// Returns the definitions among which the checks were met, for claims. A conflict needn't spoil a
+// check that reaches it, since ours may have the same structure.
+pub fn judge_checks(ours: Definitions, contents: Contents) -> ProofOnly<Definitions> fails Refusal {
   proved require ours.is_sound()
+  claim if succeeds {
+    is_preview(result, ours, contents.definitions)
+      and every check in contents.checks { reading.is_met(result, check) }
+  }
 
   var all = preview(ours, contents), refresher = Refresher.new()
-  for Check { line, name, stated } in contents.checks {
+  for at, check in contents.checks {
+    invariant is_preview(all, ours, contents.definitions)
+    invariant every earlier in contents.checks[..at] { reading.is_met(all, earlier) }
+
+    Check { line, name, stated } = check
     is_met = (reading.fingerprint_in(edit all, edit refresher, name) == stated) catch _ { false }
     if not is_met { fail Refusal { line, fault: :check_conflicts(name) } }
   }
+
+  proof_only(all)
 }
 
 // Returns all that the checked types would reach once the gaps were filled. The rest of the schema
 // costs nothing, however large it is.
 fn preview(ours: Definitions, contents: Contents) -> Definitions {
   proved require ours.is_sound()
+  claim result.is_sound() and is_preview(result, ours, contents.definitions)
 
   var all = Definitions.new(), waiting = List<Str>()
   for check in contents.checks { waiting.push(check.name) }
   while waiting.pop() is some(name) {
+    invariant all.is_sound() and is_preview(all, ours, contents.definitions)
+
     if all.defines(name) { continue }
     flat = definition_in(ours, name) else definition_in(contents.definitions, name) else continue
     waiting.extend(flat.mentions)
@@ -41,6 +55,24 @@ fn preview(ours: Definitions, contents: Contents) -> Definitions {
 
 fn definition_in(all: Definitions, name: Str) -> Flattened? {
   proved require all.is_sound()
+  claim if result is some(flat) {
+    all.has_definition(name, flat)
+  } else {
+    all.body_of(name) is none
+  }
 
   all.flattened(try all.ids.get(name))
+}
+
+// Each definition is ours, or else is the text's for a name that we don't define.
+pub spec fn is_preview(all: Definitions, ours: Definitions, theirs: Definitions) -> Bool {
+  every name: Text {
+    if all.body_of(name) is not none {
+      if ours.body_of(name) is none {
+        all.is_defined_as_in(theirs, name)
+      } else {
+        all.is_defined_as_in(ours, name)
+      }
+    }
+  }
 }

@@ -63,7 +63,7 @@ fn Contents.add(edit self, statement: Statement, line: Int) fails Fault {
 pub fn fingerprint_in(edit all: Definitions, edit refresher: Refresher, name: Str) -> Fingerprint
     fails Unresolved {
   proved require all.is_sound() and refresher.is_idle()
-  claim all.is_sound() and refresher.is_idle()
+  claim all.is_sound() and refresher.is_idle() and all.has_same_names(old all)
   claim if succeeds {
     all.known(name) is some(known) and fingerprint.is_of(result, known)
   }

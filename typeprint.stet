@@ -223,6 +223,19 @@ pub fn Schema.fill_gaps(edit self, text: Str) -> Filled fails Refusal {
       and if (old @definitions).has_no_gap_for(contents.definitions) { identical(self, old self) }
   }
 
+  // Each check was met among definitions that are all in the schema now.
+  claim if succeeds {
+    contents = reading.accept(text)
+    judged: Definitions = if result.conflicts.is_empty() {
+      contents.definitions
+    } else {
+      filling.judge_checks(old @definitions, contents)
+    }
+
+    @definitions.has_all_of(judged)
+      and every check in contents.checks { reading.is_met(judged, check) }
+  }
+
   // Whatever the text says, none of our definitions changes, and no hash is discarded or made.
   claim every name: Text {
     if (old @definitions).body_of(name) is not none {
@@ -240,7 +253,7 @@ pub fn Schema.fill_gaps(edit self, text: Str) -> Filled fails Refusal {
   conflicts = @definitions.conflicts_with(contents.definitions)
 
   // With no conflict, all that a check reaches will be defined as in the text, which has met it.
-  if not conflicts.is_empty() { filling.judge_checks(@definitions, contents) }
+  if not conflicts.is_empty() { _ = filling.judge_checks(@definitions, contents) }
   @definitions.define_missing(contents.definitions)
   Filled { checked: contents.checks.map(check => check.name), conflicts }
 }
