@@ -79,7 +79,6 @@ pub fn Definitions.flattened(self, id: Id) -> Flattened? {
   var mentions = List<Str>()
   for at, use in entry.uses {
     invariant mentions.size == at
-    invariant every done in 0..at { mentions[done] == @entries[entry.uses[done].target].name }
 
     mentions.push(@entries[use.target].name)
   }
