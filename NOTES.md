@@ -4,8 +4,9 @@
 - Should filling gaps accept a text whose checked type would get another fingerprint here, or none,
   because of a definition of ours that stays? A partner's checked Fare that brings a different Rule
   is such a text. The ticket would accept it and list Rule as a conflict, but rule 11 says that a
-  checked type then has its stated fingerprint. For now rule 11 wins, and the text is refused at that
-  check's line. Any other conflict is only listed. To accept these too, limit rule 11 to `read_text`.
+  checked type then has its stated fingerprint. For now rule 11 wins, and the text is refused at
+  that check's line. Any other conflict is only listed. To accept these too, limit rule 11 to
+  `read_text`.
 
 ## Rules that must always hold
 1. Two types with the same structure get the same fingerprint, whatever order they were declared

@@ -43,6 +43,7 @@ put the position in the name, as in `"02 amount"`.
 | `type_text(name)` | Writes a check of the type's fingerprint, and all that it reaches. It hashes and fails as `fingerprint` does. |
 | `whole_text()` | Writes every definition, with no check. It never fails, and hashes nothing. |
 | `read_text(text)` | Adds or replaces each of a text's definitions, and returns the names in its checks. A refused text changes nothing. |
+| `fill_gaps(text)` | Adds just the text's definitions that the schema lacks, and returns the `checked` names and the `conflicts`. A refused text changes nothing. |
 | `hashed_count()` | Says how many times a definition has been hashed. |
 
 Send a fingerprint with `bytes()`, and read one with `Fingerprint.from_bytes`. Two different types
@@ -136,6 +137,55 @@ hashes all that the text's checks reach,** apart from the schema. That work isn'
 `hashed_count()`. The reader sets no limit on a text's size, and a text can take about 100 times its
 size in memory, so limit what you take from outsiders.
 
+## Taking just the definitions that you lack
+`read_text` replaces whatever has the same name, so a partner's Rule would overwrite yours, and
+change your Fare's fingerprint. `fill_gaps` never changes a definition or a fingerprint that you
+have.
+
+| To | Use |
+|-|-|
+| Load or reload a text that should have the last word, such as your own file | `read_text` |
+| Add a partner's types to your own schema | `fill_gaps` |
+| See a partner's types just as they define them, and find where yours differ | `read_text`, on a new schema |
+
+```stet
+import fares/typeprint { Schema }
+
+fn main() {
+  var airline = Schema.new()
+  _ = airline.read_text("""
+    Cents = unsigned(32)
+    Fare = record(amount: Cents, rules: list(Rule))
+    Rule = record(carrier: chars(2), fares: list(Fare))
+    """)
+
+  // Tax is added, and uses the airline's Cents. The partner's is passed over.
+  filled = airline.fill_gaps("""
+    Cents = unsigned(64)
+    Tax = record(code: chars(2), amount: Cents)
+    """)
+  for name in filled.conflicts { Console.print("kept our {name}") }  // kept our Cents
+  Console.print("{airline.fingerprint("Fare")}")  // 4caa9182382a6e62
+  Console.print("{airline.fingerprint("Tax")}")  // 29366ff75142cdef
+}
+```
+
+A name that's only mentioned, or was removed, is a gap. One that you define isn't, even if it's
+broken. `checked` has the names in the text's checks, as `read_text` returns them. `conflicts` has
+each name that was passed over although `read_text` would have counted it as an edit, sorted by
+bytes. So another order of fields isn't a conflict, but an alias in place of its type is.
+
+`fill_gaps` refuses all that `read_text` does, even for a fault in a definition that it would pass
+over. **It also refuses a text with a check that wouldn't hold in your schema,** so a checked type
+always has its stated fingerprint afterward. If the text above had a check of Tax with its 64-bit
+Cents, the fault would be `:check_conflicts("Tax")`, at the check's line. Read such a text into a
+new schema, and ask for the `difference`. A conflict that spoils no check is only listed.
+
+To judge that, a text with a conflict has its checks hashed a second time, with your definitions in
+place of its own. That isn't kept or counted either. It covers all that the checks would reach, so
+**a small text costs as much as the part of your schema that its checks lead into.** The rest of the
+schema costs nothing.
+
 ## Speed
 A call's work grows nearly in step with the number of parts, and nothing recurses. These times are
 from test/large.stet on one core, for a million types.
@@ -152,6 +202,9 @@ from test/large.stet on one core, for a million types.
 | Writing the tangled cycle as text | 1.5 s |
 | Reading that text, with no check | 3 s |
 | Reading it again, with a check of each type | 8 s |
+| Filling an empty schema's gaps from the text with no check | 3 s |
+| Filling gaps from it when each type is checked, and is a conflict | 20 s |
+| Refusing a small text whose check leads through a conflict into that cycle | 9 s |
 | Reading, checking and writing a million lists, one inside another | 0.3 s |
 
 An edit to a type on a cycle rehashes the whole cycle, since all of it reaches the edit. In the same
@@ -228,16 +281,29 @@ names that the type reaches, or for a whole text just those that are defined, ea
 order of their bytes (writing.stet). The lines that it writes for them are only tested.
 
 **11. A refused text changes nothing, and an accepted one keeps its checks.** It's proved that a
-refusal leaves the schema just as it was. After an accepted text, it's proved that each definition
-that was parsed is in the schema, that no other has changed, and that the hashes of just the types
-that reach a change were discarded. It's also proved that each check that was parsed has the
-fingerprint that its type got among the text's own definitions (reading.stet). That the schema then
-gives the same one is only tested, as rule 4 is. So are what a text is parsed as, which texts are
-refused, and the line that's given.
+refusal by either way of reading leaves the schema just as it was. After `read_text`, it's proved
+that each definition that was parsed is in the schema, that no other has changed, and that the
+hashes of just the types that reach a change were discarded. It's also proved that each check that
+was parsed has the fingerprint that its type got among the text's own definitions (reading.stet).
+After `fill_gaps`, it's proved to have the one that its type got among definitions that are all in
+the schema now (filling.stet). That the schema then gives the same one is only tested, as rule 4 is.
+So are what a text is parsed as, which texts are refused, and the line that's given.
 
 **12. No text crashes the reader.** It's proved that parsing a definition or a check always ends, and
 never panics or overflows the stack, short of running out of memory (parsing.stet). Storing and
 hashing what was parsed are only tested, on texts up to a million levels deep, and so is speed.
+
+**13. Filling gaps changes nothing that the schema had.** It's proved that whatever the text, no
+definition that the schema had changes, and no hash that it keeps is discarded or replaced. A type
+that has been fingerprinted gets the same fingerprint afterward, with nothing hashed again to give
+it (proved.stet). For one that's first asked about afterward, this is only tested. Of an accepted
+text, it's proved that just the parsed definitions that the schema lacked are added, and that the
+conflicts are just the names that both define and store differently, each once and in the order of
+their bytes.
+
+**14. Filling gaps twice gives the same answer.** It's proved that the second time changes nothing,
+and that if both times are accepted, they return the same (proved.stet). That the second time is
+accepted or refused as the first was is only tested, against the slow model.
 
 It's also proved that a definition with no repeated field name is accepted, that a refused one
 changes nothing, that a fingerprint comes back from its bytes unchanged, and that `from_bytes`

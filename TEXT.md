@@ -78,3 +78,6 @@ A reader refuses the whole text, and changes nothing, for any of these:
 It gives the line on which the first faulty definition or check begins, counting lines from 1.
 Types may nest to any depth, so a reader of outsiders' texts shouldn't recurse. This package also
 refuses one definition whose field names add up to 4 GiB or more, since it can't store that.
+
+This package can also read a text just to fill a schema's gaps, which README.md describes. The form
+is the same.
