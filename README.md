@@ -216,61 +216,68 @@ A schema keeps room for the most names that it has ever held, and `fingerprints(
 of it. The lists of broken names and the texts don't.
 
 ## What's proved and what's tested
-The numbers are those of the rules in NOTES.md. Each proof is about calls that return: only rule
-12's says that a call ends or can't panic. Indexes and arithmetic are checked at run time where the
-compiler can't show that they're safe.
+Each bold line is a rule, numbered as in NOTES.md. **Most rules are only partly proved,** and the
+words after each say which part. Three gaps run through them:
+- **That a fingerprint is the right one for its type is only tested.** The proofs cover some stages
+  of hashing, and when a hash is kept or discarded.
+- **What a text says is only tested:** which definitions and checks are found in it, whether it's
+  refused, and at which line. The proofs of rules 11, 13 and 14 start from what the reader found, so
+  they wouldn't notice a check that it overlooked, or a good text that it refused.
+- **The proofs are about calls that return.** Only rule 12's says that something ends or can't
+  panic. Indexes and arithmetic are checked at run time where the compiler can't show that they're
+  safe.
 
 **1. The same structure gets the same fingerprint.** It's proved that a definition is stored with
 just its own fields, sorted by name, however they were declared. That aliases, unrolling and the
 order of definitions change nothing is only tested.
 
-**2. Every width and field name counts.** These stages are proved (format.stet):
+**2. Every width and field name counts.** The rule as a whole is only tested. These stages of it are
+proved (format.stet), but not the code that joins them:
 - A definition is stored with each of its kinds, widths and names intact.
-- What's hashed for a part is its kind, its whole width, and each child's whole name and identity,
-  or a mark for a link within its cycle. What's hashed for a cycle is each member's hash and links.
-- Two parts, or two cycles, that differ in any of those never hash the same bytes.
+- Each record, list or the like is hashed from its kind, its whole width, and the whole name and
+  identity of each child. A cycle is hashed from its members and their links. FORMAT.md explains
+  these words.
+- If any of those differs, so do the bytes that are hashed.
 
-Parts are only merged into a cycle's member if their hashes and links match it. That's checked on
-every call, and a mismatch would panic. The code that carries one stage's answers to the next
-(group.stet) is only tested, and so the rule as a whole is too.
+Two parts of a cycle are merged only if their hashes and links match. That's checked on every call,
+and a mismatch would panic.
 
 **3. An edit spares the types that can't reach it.** It's proved that if such a type has been
 fingerprinted, it gets the same fingerprint after a `define` or a `remove`, with nothing hashed
 again (proved.stet). For one that's first asked about after the edit, this is only tested.
 
 **4. Nothing out of date is used, and nothing else is hashed again.** It's proved that an edit
-changes no other definition, and discards the hashes of just the types that reach it. Defining a
-type as it was changes nothing, a hash that's kept is never replaced, and `fingerprint` and
-`fingerprints` return the ones that are kept. That a new hash equals a partner's from scratch is
-only tested. So is all that concerns broken names here: that `fingerprint` fails only for one that
-the type reaches, and that a remembered failure is forgotten once it's mended.
+changes no other definition, and discards the hashes of just the types that reach it. It's also
+proved that defining a type as it was changes nothing, that a kept hash is never replaced, and that
+`fingerprint` and `fingerprints` return the kept ones. It's only tested that a new hash is the one
+that a partner would get from scratch, and that a type gets one once its broken names are mended.
 
 **5. A path separates the types, and is the shortest.** It's proved that a reported path leads to
-just the `left` and `right` that come with it, that those differ, and that `difference` fails only
-if a path from one of the types meets a broken name (paths.stet). The walk skips types that were
-hashed alike, so the next three proofs suppose that those are alike, and reach no broken name:
+the `left` and `right` that come with it, that those differ, and that `difference` fails only if one
+of the types reaches a broken name (paths.stet). If either schema has hashed nothing, it's also
+proved that:
 - No shorter path separates the two types, or meets a broken name.
-- If there's no difference, no path does either of those.
+- If no difference is reported, the types have the same structure and reach no broken name.
 - A broken name never hides a difference that's fewer steps away.
 
-The supposition is proved if either schema has hashed nothing, and is otherwise only tested, as
-rule 2 is. So are which of equally short paths is chosen, which name a failure gives, and a path's
-text.
+Once both schemas have hashed something, `difference` skips types whose hashes agree, so those three
+depend on the hashes being right, which is only tested. So are the choice among equally short paths,
+the name that a failure gives, and a path's text.
 
-**6. Fingerprints never change.** The tags and the byte order are proved to be those in format.stet,
-and `bytes()` to give the hash's first eight bytes in order. The rest, including a cycle's standard
-order, is tested against FORMAT.md's examples, which a separate program worked out.
+**6. Fingerprints never change.** It's proved that the tags and the byte order are those in
+format.stet, and that `bytes()` gives the hash's first eight bytes in order. The rest, including a
+cycle's standard order, is tested against FORMAT.md's examples, which a separate program worked out.
 
-**7. A list has just the broken names that are reached.** It's proved of both lists that they have
-every undefined name and every name on an alias loop that the stored definitions lead to, and no
+**7. A list has just the broken names that are reached.** It's proved that `broken_names` and
+`all_broken_names` give every undefined name and every name on an alias loop that's reached, and no
 other, each once and in the order of their bytes (broken.stet). That leaves only one possible list,
 whatever was asked or hashed before. Both calls only read the schema and can't fail, which the
 compiler checks.
 
-**8. A type has a fingerprint exactly when its list is empty.** It's proved that once `fingerprint`
-or `fingerprints` has succeeded, its list has no undefined name (proved.stet). That it has no alias
-loop either, and that a failure is always one of the list's entries, is only tested: on random
-edits, and on every schema of three names that are undefined, text, aliases or records of two names.
+**8. A type has a fingerprint exactly when its list is empty.** It's proved only that once
+`fingerprint` or `fingerprints` has succeeded, its list has no undefined name (proved.stet). It's
+only tested that the list has no alias loop either, that a type with an empty list gets a
+fingerprint, and that a failure is one of the list's entries.
 
 **9. What's written reads back the same.** This is only tested, on random schemas with odd names and
 broken ones. The writer and the reader are each compared with a slow model (tests/text_model.tests),
@@ -280,30 +287,32 @@ the reader also on texts that are laid out another way, damaged or cut short.
 names that the type reaches, or for a whole text just those that are defined, each once and in the
 order of their bytes (writing.stet). The lines that it writes for them are only tested.
 
-**11. A refused text changes nothing, and an accepted one keeps its checks.** It's proved that a
-refusal by either way of reading leaves the schema just as it was. After `read_text`, it's proved
-that each definition that was parsed is in the schema, that no other has changed, and that the
-hashes of just the types that reach a change were discarded. It's also proved that each check that
-was parsed has the fingerprint that its type got among the text's own definitions (reading.stet).
-After `fill_gaps`, it's proved to have the one that its type got among definitions that are all in
-the schema now (filling.stet). That the schema then gives the same one is only tested, as rule 4 is.
-So are what a text is parsed as, which texts are refused, and the line that's given.
+**11. A refused text changes nothing, and an accepted one keeps its checks.** For both ways of
+reading, it's proved that a refusal leaves the schema just as it was. It's also proved that a text
+is accepted only if each check matched a fingerprint that was worked out on the side, from
+definitions that are all in the schema afterward. That the schema's own `fingerprint` then gives the
+same one is only tested.
 
-**12. No text crashes the reader.** It's proved that parsing a definition or a check always ends, and
-never panics or overflows the stack, short of running out of memory (parsing.stet). Storing and
-hashing what was parsed are only tested, on texts up to a million levels deep, and so is speed.
+Of `read_text`, it's proved that the text's definitions are all taken in, that no other changes, and
+that it discards the hashes of just the types that reach a change.
+
+**12. No text crashes the reader.** It's proved that parsing one definition or check always ends,
+and never panics or overflows the stack, short of running out of memory (parsing.stet). The rest of
+reading, such as storing and hashing, is only tested, on texts up to a million levels deep.
 
 **13. Filling gaps changes nothing that the schema had.** It's proved that whatever the text, no
-definition that the schema had changes, and no hash that it keeps is discarded or replaced. A type
-that has been fingerprinted gets the same fingerprint afterward, with nothing hashed again to give
-it (proved.stet). For one that's first asked about afterward, this is only tested. Of an accepted
-text, it's proved that just the parsed definitions that the schema lacked are added, and that the
-conflicts are just the names that both define and store differently, each once and in the order of
-their bytes.
+definition that the schema had changes, and no hash that it keeps is discarded or replaced. So a
+type that has been fingerprinted gets the same fingerprint afterward, and `hashed_count()` doesn't
+rise (proved.stet). That count leaves out the judging of checks, which after a conflict does hash
+copies of your types. For a type that's first asked about afterward, the rule is only tested.
+
+Of an accepted text, it's proved that just the definitions that the schema lacked are added. It's
+also proved that the conflicts are just the names that the two define differently, each once and in
+the order of their bytes.
 
 **14. Filling gaps twice gives the same answer.** It's proved that the second time changes nothing,
 and that if both times are accepted, they return the same (proved.stet). That the second time is
-accepted or refused as the first was is only tested, against the slow model.
+accepted or refused as the first was is only tested.
 
 It's also proved that a definition with no repeated field name is accepted, that a refused one
 changes nothing, that a fingerprint comes back from its bytes unchanged, and that `from_bytes`
