@@ -44,3 +44,53 @@ feed, and the airline is the one in TICKET.md.
    exchange prints it, so an outsider could forge a line of your output. A refusal escapes names.
 6. **A text can take about 150 times its size in memory,** where README.md says about 100. 841 KB
    of lines like `aaa=aab`, with no name twice, took 125 MB. Allow for that when you set a limit.
+
+## 2027-01-09, at 2609bda
+**No bug found.** This looked where the review above didn't, and its six points still stand.
+
+### What was tried
+All of it went through programs that import the package, and that aren't committed.
+- 3,000 large schemas, with three million answers compared with a new Python model. They had nearly
+  uniform cycles of up to 300 types, partly unrolled in several layers and then edited. Names
+  included NULs, byte order marks, and characters that UTF-16 sorts another way. Native, JavaScript
+  and Wasm builds all agreed with the model.
+- Thirteen texts with 200,000 levels, fields or lines, some of them faulty, on all three targets.
+  `define` with a type that's three million records deep.
+- Real SHA-256 collisions. Cycles whose outlines share their first seven bytes are ordered
+  correctly. `difference` still separates two types that share a whole fingerprint.
+- Field names of 600 MB, 2.2 GB and 2^32 - 1 bytes, whose fingerprints match Python's. One more byte
+  is refused.
+- Small calls beside 2,000 types and beside a million. None took over twice as long. Fibonacci and
+  Thue-Morse rings, 200,000 diamonds, 200,000 checks and names with long shared prefixes each took a
+  second or less.
+- A million rounds of filling, refusing, hashing and removing, in which memory didn't grow. 20,000
+  jobs that edit copies of one schema gave the same answers on four cores as on one.
+- A text given twice over, a text as a name inside another, and names that resemble checks or kinds.
+  The demo runs, and `stet release` passes.
+
+Node 22's own WASI module crashed with a segmentation fault on some large inputs. The same Wasm file
+gave the right answers under a small host written in JavaScript, so that isn't counted as a bug here.
+
+### For the owner to decide
+Each of these is documented or is what the ticket asks for, but could hurt a user. Here ⏎ is a line
+feed.
+
+1. **A partner's text can settle what your own type means, and `fill_gaps` doesn't say so.** A schema
+   has `Fare = record(tax: Tax)`, and hasn't loaded Tax yet. Fill its gaps from
+   `check Note 406a202b87a1b639⏎Note = text⏎Tax = boolean`. The answer is the checked name Note and
+   no conflict, though no check covers Tax, and Fare now has a fingerprint with a boolean tax.
+   Filling from the real `Tax = unsigned(32)` afterward lists a conflict, and keeps the boolean.
+   Should the answer list the names that were added?
+2. **Partners who number their cases differently are told that they agree.**
+   `choice(economy: record(), first: record())` and `choice(first: record(), economy: record())`
+   have one fingerprint and no difference, and a written text sorts the cases, so it loses the
+   evidence. If cases travel by position, economy arrives as first. README.md warns of this for
+   fields, but suggests a choice for an enumeration without mentioning it there.
+3. **Two types with one fingerprint took three minutes to make, on four cores.**
+   `A = record(lnmmdcbddchfball: text)` and `A = record(ollfnelilbgnbmcj: text)` both have
+   4a867ed8ab467628, so either meets the other's check. README.md's "about 2^32 tries" is right, but
+   may sound harder than that. It matters only if a partner might cheat, and writes both types.
+4. **Two different paths can print the same.** Compare `record("a.b": text, a: record(b: text))`
+   with a copy in which either `text` is `boolean`. Both print `a.b: text versus boolean`, so
+   someone could mend the wrong field. Quoting names as a text does would settle this, and point 5
+   of the review above.
