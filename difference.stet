@@ -11,6 +11,7 @@ import ./body { Body, Span }
 import ./definitions { Definitions, Id }
 import ./identity
 import ./paths { Place, Sight, agree }
+import ./spelling
 import ./types { Kind, Shape, Unresolved }
 
 pub type Step =
@@ -23,6 +24,8 @@ pub data Difference { path: List<Step>, left: Shape?, right: Shape? }
 
 // Writes the path as in "rules[].fare?.amount". It's empty if the types differ at the top.
 pub fn Difference.path_text(self) -> Text {
+  claim spelling.is_printable(result)
+
   var text = ""
   for at, step in @path {
     match step {
@@ -37,6 +40,8 @@ pub fn Difference.path_text(self) -> Text {
 
 pub Difference is Shown {
   fn text(self) -> Text {
+    claim spelling.is_printable(result)
+
     contrast = "{describe(@left)} versus {describe(@right)}"
     if @path.is_empty() { contrast } else { "{@path_text()}: {contrast}" }
   }

@@ -7,7 +7,11 @@ import ./types { Unresolved }
 pub data Refusal { line: Int, fault: Fault }
 
 pub Refusal is Shown {
-  fn text(self) -> Text { "line {@line}: {@fault}" }
+  fn text(self) -> Text {
+    claim @fault is :malformed(_) or spelling.is_printable(result)
+
+    "line {@line}: {@fault}"
+  }
 }
 
 pub type Fault =
@@ -25,6 +29,9 @@ pub type Fault =
 // Names come from outsiders, so they're spelled as in a text, where none can break a line.
 pub Fault is Shown {
   fn text(self) -> Text {
+    // What was expected is in the parser's own words, and has no name.
+    claim self is :malformed(_) or spelling.is_printable(result)
+
     match self {
       :malformed(expected) => "expected {expected}"
       :number_too_large => "a number is over {u32.max_value()}"

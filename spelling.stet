@@ -9,17 +9,25 @@ pub fn is_bare(name: Str) -> Bool {
 }
 
 pub fn of_field(name: Str) -> Text {
+  claim is_printable(result)
+
   if is_bare(name) { name } else { quoted(name) }
 }
 
 // Where a type may stand, a bare `text` or `list` is the kind.
 pub fn of_type(name: Str) -> Text {
+  claim is_printable(result)
+
   if Kind.from_name(name) is none { of_field(name) } else { quoted(name) }
 }
 
 fn quoted(name: Str) -> Text {
+  claim is_printable(result)
+
   var out: Text = "\""
   for char in name.chars {
+    invariant is_printable(out)
+
     if char is '"' | '\\' {
       out.add("\\{char}")
     } else if Int(char) is 0..=31 | 127 {
@@ -30,4 +38,10 @@ fn quoted(name: Str) -> Text {
   }
 
   out + "\""
+}
+
+// Whether some words are free of ASCII's control characters, which could break a line or steer a
+// terminal.
+pub spec fn is_printable(words: [u8]) -> Bool {
+  every byte in words { byte >= 32 and byte != 127 }
 }

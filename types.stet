@@ -1,4 +1,5 @@
 // The words in which a caller describes messages, and is told what's wrong with a description.
+import ./spelling
 
 // A message definition. Its parts are written inline, or refer to other definitions by name.
 pub type Type =
@@ -46,7 +47,11 @@ pub Shape is Shown {
 pub data DuplicateField { name: Text }
 
 pub DuplicateField is Shown {
-  fn text(self) -> Text { "two fields are named {@name}" }
+  fn text(self) -> Text {
+    claim spelling.is_printable(result)
+
+    "two fields are named {@name}"
+  }
 }
 
 // Why a name doesn't stand for a type.
@@ -57,6 +62,8 @@ pub type Unresolved =
 
 pub Unresolved is Shown {
   fn text(self) -> Text {
+    claim spelling.is_printable(result)
+
     match self {
       :undefined(name) => "the type {name} isn't defined"
       :alias_loop(name) => "the type {name} is only an alias for itself"

@@ -1,6 +1,6 @@
 // A slow and plain version of the text form, written from the ticket's words. It shares no code
 // with the real one.
-import typeprint { Field, Type }
+import typeprint { Field, Step, Type }
 import ./model { Definitions }
 
 pub const kind_words: List<Text> = [
@@ -28,16 +28,18 @@ fn in_quotes(name: Str) -> Text {
   "\"{inside}\""
 }
 
-fn type_name(name: Str) -> Text {
+pub fn field_name(name: Str) -> Text {
+  if is_bare(name) { name } else { in_quotes(name) }
+}
+
+pub fn type_name(name: Str) -> Text {
   if is_bare(name) and not kind_words.has(name) { name } else { in_quotes(name) }
 }
 
 fn written_fields(fields: [Field]) -> Text {
   fields
     .sorted_by(field => field.0[..])
-    .map(
-      ((name, inner)) => "{if is_bare(name) { name } else { in_quotes(name) }}: {written(inner)}"
-    )
+    .map(((name, inner)) => "{field_name(name)}: {written(inner)}")
     .join(", ")
 }
 
@@ -189,6 +191,24 @@ fn Tokens.whole(edit self) -> Type? {
   }
 
   if @eat(")") { whole } else { none }
+}
+
+// Reads a printed path back into its steps.
+pub fn path_of(text: Str) -> List<Step>? {
+  var tokens = Tokens { all: tokens_of(text) }, path = List<Step>()
+  while not tokens.eat("\n") {
+    if tokens.eat("?") {
+      path.push(:content)
+    } else if tokens.eat("[") and tokens.eat("]") {
+      path.push(:item)
+    } else if path.is_empty() or tokens.eat(".") {
+      path.push(:field(try unquoted(try tokens.next())))
+    } else {
+      return none
+    }
+  }
+
+  path
 }
 
 pub data Reading { definitions: Definitions = Map(), checks: List<Check> = [] }

@@ -41,7 +41,7 @@ pub const odd_text: Text = [
 ].join("\n")
 
 // Words of the form, names that look like its other pieces, and any ASCII character.
-fn any_name(edit rng: Rng) -> Text {
+pub fn any_name(edit rng: Rng) -> Text {
   if rng.chance(0.2) { return samples.pick(edit rng, text_model.kind_words) }
   pieces: List<Text> = ["check", "named", "a", "B", "_", "0", "é", "𝄞", "\"", "\\", "\\x0a", "#"]
   List
