@@ -7,6 +7,9 @@
   checked type then has its stated fingerprint. For now rule 11 wins, and the text is refused at
   that check's line. Any other conflict is only listed. To accept these too, limit rule 11 to
   `read_text`.
+- Should printed names also escape Unicode's other controls, such as U+009B, U+2028 and the marks
+  that reverse a line's direction? Some terminals and viewers act on them. For now a name prints just
+  as the text form writes it, so those are in quotes but stand for themselves.
 
 ## Rules that must always hold
 1. Two types with the same structure get the same fingerprint, whatever order they were declared
@@ -37,12 +40,12 @@
     and isn't hashed again.
 14. Filling gaps from the same text twice in a row gives the same answer, and the second time
     changes nothing.
+15. Whatever the names are, a printed path, difference or failure has no character below 32, nor 127.
+    Two different paths never print the same.
 
 ## Other rules
 - Field names and type names are compared byte for byte, with no folding of case or Unicode. Any
   text is a name, even an empty one.
-- A path's text doesn't quote odd names, so a field `a.b` reads the same as a field `b` inside `a`.
-  Read a Difference's `path` and not its text if names may contain `.`, `[]` or `?`.
 - Every step counts toward a path's length: a field, a case, a list's or an array's item, and an
   optional's content. An alias doesn't. So `b.c` is reported before `a[][]`.
 - `define` panics if one definition's field names add up to 4 GiB or more. A text with such a

@@ -131,6 +131,11 @@ TEXT.md gives the form, for people who edit these files and for partners who use
 `read_text` fails with a `Refusal`, which has the `line` on which the first faulty definition or
 check begins, and its `fault`. It prints as in `line 3: A is defined twice`.
 
+A printed path, difference, broken name or failure spells each name as a text does. So a field named
+`a.b` prints as `"a.b"`, and a line feed as `\x0a`, and a partner's name can't forge a line of your
+output. **Names that you get as values are raw,** such as a path's steps, the checked names and the
+conflicts, so escape those if you print them yourself.
+
 A definition that's the same as before isn't an edit, so after a file is read again, the schema
 rehashes only what reaches a change. But a check has to be met by its text alone, so **each reading
 hashes all that the text's checks reach,** apart from the schema. That work isn't kept, and isn't in
@@ -164,7 +169,7 @@ fn main() {
     Cents = unsigned(64)
     Tax = record(code: chars(2), amount: Cents)
     """)
-  for name in filled.conflicts { Console.print("kept our {name}") }  // kept our Cents
+  Console.print("kept our {filled.conflicts}")  // kept our ["Cents"]
   Console.print("{airline.fingerprint("Fare")}")  // 4caa9182382a6e62
   Console.print("{airline.fingerprint("Tax")}")  // 29366ff75142cdef
 }
@@ -262,7 +267,7 @@ proved that:
 
 Once both schemas have hashed something, `difference` skips types whose hashes agree, so those three
 depend on the hashes being right, which is only tested. So are the choice among equally short paths,
-the name that a failure gives, and a path's text.
+and the name that a failure gives.
 
 **6. Fingerprints never change.** It's proved that the tags and the byte order are those in
 format.stet, and that `bytes()` gives the hash's first eight bytes in order. The rest, including a
@@ -313,6 +318,11 @@ the order of their bytes.
 **14. Filling gaps twice gives the same answer.** It's proved that the second time changes nothing,
 and that if both times are accepted, they return the same (proved.stet). That the second time is
 accepted or refused as the first was is only tested.
+
+**15. A name can't forge printed words.** It's proved that a printed path, difference, broken name
+or failure has no character below 32, nor 127. That leaves out the refusal for a text that's outside
+the form, whose words are the parser's own and have no name. It's only tested that names are spelled
+as in a text, and that no two paths print the same (tests/wording.tests).
 
 It's also proved that a definition with no repeated field name is accepted, that a refused one
 changes nothing, that a fingerprint comes back from its bytes unchanged, and that `from_bytes`

@@ -22,14 +22,18 @@ pub type Step =
 // `left` and `right` are what each type has at the end of the path, or none if it lacks that field.
 pub data Difference { path: List<Step>, left: Shape?, right: Shape? }
 
-// Writes the path as in "rules[].fare?.amount". It's empty if the types differ at the top.
+// Writes the path as in "rules[].fare?.amount". It's empty if the types differ at the top. Names
+// are spelled as in a text, so none can break a line or pass for other steps.
 pub fn Difference.path_text(self) -> Text {
   claim spelling.is_printable(result)
 
   var text = ""
   for at, step in @path {
     match step {
-      :field(name) => text.add(if at == 0 { name } else { ".{name}" })
+      :field(name) => {
+        if at > 0 { text.add(".") }
+        text.add(spelling.of_field(name))
+      }
       :item => text.add("[]")
       :content => text.add("?")
     }

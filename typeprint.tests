@@ -205,7 +205,7 @@ test "a difference shows the width of each kind that has one" {
 test "a path's text shows a step into a field with no name" {
   ours: Type = :record([("", :record([("a", :text)]))])
   theirs: Type = :record([("", :record([("a", :boolean)]))])
-  expect difference_text(ours, theirs) == ".a: text versus boolean"
+  expect difference_text(ours, theirs) == `"".a: text versus boolean`
 }
 
 test "a difference isn't guessed at past a broken name" {

@@ -50,7 +50,7 @@ pub DuplicateField is Shown {
   fn text(self) -> Text {
     claim spelling.is_printable(result)
 
-    "two fields are named {@name}"
+    "two fields are named {spelling.of_field(@name)}"
   }
 }
 
@@ -65,8 +65,8 @@ pub Unresolved is Shown {
     claim spelling.is_printable(result)
 
     match self {
-      :undefined(name) => "the type {name} isn't defined"
-      :alias_loop(name) => "the type {name} is only an alias for itself"
+      :undefined(name) => "the type {spelling.of_type(name)} isn't defined"
+      :alias_loop(name) => "the type {spelling.of_type(name)} is only an alias for itself"
     }
   }
 }

@@ -29,6 +29,6 @@ try_example 2 "4caa9182382a6e62"
 try_example 3 "4caa9182382a6e62
 82eb578267adb432
 rules[].carrier: chars(2) versus chars(3)"
-try_example 4 "kept our Cents
+try_example 4 "kept our [\"Cents\"]
 4caa9182382a6e62
 29366ff75142cdef"
