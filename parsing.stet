@@ -17,6 +17,11 @@ pub type Parser {
   claim -@input.offset() <= @depth <= @input.offset()
   // No method goes back, which is why the loops end.
   claim every method { @input.remaining() <= (old @input).remaining() }
+  // No method gets past a stray carriage return, so a text that has one is never read to its end.
+  // `escape` may, but it then returns none, and its caller fails.
+  claim every method except [escape] {
+    if succeeds and has_stray_return((old @input).rest) { has_stray_return(@input.rest) }
+  }
 
 // A name, or a word of the form if it isn't quoted.
 data Word { text: Text, is_quoted: Bool }
@@ -204,6 +209,8 @@ fn Word.type_name(take self) -> Text fails Fault {
 fn Parser.rest_of_quotes(edit self) -> Text fails Fault {
   var name = ""
   loop {
+    invariant if has_stray_return((old @input).rest) { has_stray_return(@input.rest) }
+
     name.add(@input.eat_until_one_of(escaped))
     if @input.eat("\"") { return name }
 
@@ -240,15 +247,21 @@ fn Parser.eat_close(edit self) -> Bool {
 }
 
 fn Parser.expect_mark(edit self, mark: Str) fails Fault {
+  proved require not mark.has('\r')
+
   if not @eat(mark) { fail :malformed("`{mark}`") }
 }
 
 fn Parser.eat(edit self, mark: Str) -> Bool {
+  proved require not mark.has('\r')
+
   @skip_gap(crosses_lines: @depth > 0)
   @input.eat(mark)
 }
 
 fn Parser.run_of(edit self, bytes: AsciiSet) -> Str {
+  proved require not bytes.has('\r')
+
   @skip_gap(crosses_lines: @depth > 0)
   @input.eat_while(bytes)
 }
@@ -264,4 +277,9 @@ fn Parser.skip_gap(edit self, crosses_lines: Bool) {
 // A text with CRLF that's missing its last line feed ends in a carriage return.
 fn Parser.eat_line_end(edit self) -> Bool {
   @input.eat("\n") or @input.eat("\r\n") or (@input.remaining() == 1 and @input.eat("\r"))
+}
+
+// Whether some carriage return is neither before a line feed nor the last byte.
+pub spec fn has_stray_return(text: [u8]) -> Bool {
+  any at in 0..text.size - 1 { text[at] == '\r' and text[at + 1] != '\n' }
 }

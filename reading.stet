@@ -14,6 +14,7 @@ pub type Contents { pub readonly definitions: Definitions, pub readonly checks: 
 pub data Check { line: Int, name: Text, stated: Fingerprint }
 
 pub fn accept(text: Str) -> Contents fails Refusal {
+  claim if succeeds { not parsing.has_stray_return(text) }
   claim if succeeds {
     every check in result.checks { is_met(result.definitions, check) }
   }

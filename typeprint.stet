@@ -12,6 +12,7 @@ import ./definitions { Definitions }
 import ./difference
 import ./filling
 import ./fingerprint
+import ./parsing
 import ./paths
 import ./reading
 import ./refresh { Refresher }
@@ -190,6 +191,7 @@ pub fn Schema.whole_text(self) -> Text { writing.of_schema(@definitions) }
 // kept or counted. A refused text changes nothing.
 pub fn Schema.read_text(edit self, text: Str) -> List<Text> fails Refusal {
   claim if fails { identical(self, old self) }
+  claim if parsing.has_stray_return(text) { fails }
   claim @hashed_count() == (old self).hashed_count()
   claim if succeeds {
     contents = reading.accept(text)
@@ -212,6 +214,7 @@ pub fn Schema.read_text(edit self, text: Str) -> List<Text> fails Refusal {
 // ours stays. A refused text changes nothing.
 pub fn Schema.fill_gaps(edit self, text: Str) -> Filled fails Refusal {
   claim if fails { identical(self, old self) }
+  claim if parsing.has_stray_return(text) { fails }
   claim if succeeds {
     contents = reading.accept(text)
     @definitions.has_filled_gaps(contents.definitions, old @definitions)

@@ -161,6 +161,19 @@ test "so is a text that's cut short anywhere" {
   _ = is_read_as_in_model(edit rng, text_samples.any_style(edit rng), text)
 }
 
+test "a carriage return is refused wherever it doesn't end a line" (seed: u64) {
+  var rng = random.new(seed)
+  style = text_samples.any_style(edit rng)
+  chars = laid_out(edit rng, any_text(edit rng, style)).char_list().map(char => "{char}")
+  for _ in 0..5 {
+    at = rng.below(chars.size + 1)
+    (before, after) = (chars[..at].join(""), chars[at..].join(""))
+    is_accepted = is_read_as_in_model(edit rng, style, "{before}\r{after}")
+    ends_line = after.is_empty() or after.starts_with("\n")
+    expect is_accepted == (ends_line and not before.ends_with("\r"))
+  }
+}
+
 test "an empty schema's gaps are filled just as a text is read, damaged or not" (seed: u64) {
   var rng = random.new(seed)
   text = any_text(edit rng, text_samples.any_style(edit rng))

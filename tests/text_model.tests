@@ -109,6 +109,8 @@ fn tokens_of(text: Str) -> List<Token> {
       rest = rest[size..].trim_start_chars(ascii_set(" \t"))
     }
 
+    // A carriage return in a comment is as if it stood just before it.
+    if rest.has('\r') { tokens.push(Token { text: "\r", line: index + 1 }) }
     if depth == 0 { tokens.push(Token { text: "\n", line: index + 1 }) }
   }
 
