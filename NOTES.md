@@ -42,6 +42,7 @@
     changes nothing.
 15. Whatever the names are, a printed path, difference or failure has no character below 32, nor 127.
     Two different paths never print the same.
+16. No text is accepted with a carriage return that's neither before a line feed nor its last byte.
 
 ## Other rules
 - Field names and type names are compared byte for byte, with no folding of case or Unicode. Any
@@ -70,8 +71,6 @@
 - `fingerprints()` lists the types in no particular order.
 - A number in a text may have leading zeros, and `\x` may be read for any character up to 7f.
 - A raw control character within quotes, such as a tab, is refused, and has to be written as `\x09`.
-- A carriage return ends a line only before a line feed, or as the text's last byte. Anywhere else
-  but in a comment it's refused, and so is a byte order mark.
 - A type may be checked more than once. Each check is judged, and each gives its name to the result.
 - Of a name's two definitions in one text, the second is the faulty one. If one definition has
   several faults, the refusal may give any of them.

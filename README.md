@@ -226,8 +226,9 @@ words after each say which part. Three gaps run through them:
 - **That a fingerprint is the right one for its type is only tested.** The proofs cover some stages
   of hashing, and when a hash is kept or discarded.
 - **What a text says is only tested:** which definitions and checks are found in it, whether it's
-  refused, and at which line. The proofs of rules 11, 13 and 14 start from what the reader found, so
-  they wouldn't notice a check that it overlooked, or a good text that it refused.
+  refused (but for rule 16), and at which line. The proofs of rules 11, 13 and 14 start from what
+  the reader found, so they wouldn't notice a check that it overlooked, or a good text that it
+  refused.
 - **The proofs are about calls that return.** Only rule 12's says that something ends or can't
   panic. Indexes and arithmetic are checked at run time where the compiler can't show that they're
   safe.
@@ -323,6 +324,10 @@ accepted or refused as the first was is only tested.
 or failure has no character below 32, nor 127. That leaves out the refusal for a text that's outside
 the form, whose words are the parser's own and have no name. It's only tested that names are spelled
 as in a text, and that no two paths print the same (tests/wording.tests).
+
+**16. A stray carriage return is refused.** It's proved that neither way of reading accepts a text
+with a carriage return that's neither before a line feed nor its last byte. The refusal's line and
+fault are only tested, and so is that a carriage return which ends a line is accepted.
 
 It's also proved that a definition with no repeated field name is accepted, that a refused one
 changes nothing, that a fingerprint comes back from its bytes unchanged, and that `from_bytes`

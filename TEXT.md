@@ -61,7 +61,8 @@ A reader accepts all that the grammar allows, with hex in either case, and laid 
 - Spaces and tabs may stand before, between and after words and marks. They're needed only between
   two bare words, such as a check's name and its fingerprint.
 - Lines may be blank. A comment runs from a `#` outside quotes to the line's end.
-- A line ends in LF or CRLF, and the last line feed may be missing.
+- A line ends in LF or CRLF, and the last line feed may be missing. So a carriage return may stand
+  only before a line feed, or as the text's last byte.
 
 Each definition is added to the receiving schema, or replaces the one with its name. A text may
 mention names that it doesn't define, and may have any number of checks. A check is *met* if the
@@ -70,12 +71,16 @@ alias loop, or a name that the text doesn't define, whatever the receiving schem
 
 A reader refuses the whole text, and changes nothing, for any of these:
 - anything outside the form, including a byte order mark
+- a carriage return that doesn't end a line, even in a comment, which is outside the form too
 - a number over 2^32 - 1
 - a record or a choice that repeats a field's name
 - a second definition of a name, even an equal one
 - a check that isn't met, which is judged only when the text has no other fault
 
 It gives the line on which the first faulty definition or check begins, counting lines from 1.
+For a carriage return in a comment, the line is as if it stood just before that comment. So it's the
+comment's own line, unless the comment is within a definition or follows one on its last line.
+
 Types may nest to any depth, so a reader of outsiders' texts shouldn't recurse. This package also
 refuses one definition whose field names add up to 4 GiB or more, since it can't store that.
 

@@ -33,6 +33,10 @@ type Open = list | optional | array(u32) | fields(Kind, List<Field>, Text)
 const blanks = ascii_set(" \t")
 const digits = ascii_set("0123456789")
 
+// An editor may show what follows a bare carriage return as a new line, so a comment stops at one,
+// and it's refused as it would be anywhere else.
+const comment_ends = ascii_set("\r\n")
+
 // Within quotes, these are the bytes that don't stand for themselves.
 const escaped = ascii_set_where(byte => byte is 0..=31 | 127 | '"' | '\\')
 
@@ -269,7 +273,7 @@ fn Parser.run_of(edit self, bytes: AsciiSet) -> Str {
 fn Parser.skip_gap(edit self, crosses_lines: Bool) {
   loop {
     @input.skip_while(blanks)
-    if @input.eat("#") { _ = @input.eat_until('\n') }
+    if @input.eat("#") { _ = @input.eat_until_one_of(comment_ends) }
     if not (crosses_lines and @eat_line_end()) { return }
   }
 }

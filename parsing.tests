@@ -36,7 +36,7 @@ test "check is a word of the form only where no = follows it" {
 
 test "lines may be blank or comments, and may end either way" {
   end = each("\n", "\r\n")
-  text = "{end} \t{end}# \"B = (\r{end}\tA=text{each("", " # a")}{each("", "\r", end, "{end}\r")}"
+  text = "{end} \t{end}# \"B = ({end}\tA=text{each("", " # a")}{each("", "\r", end, "{end}\r")}"
   expect statements(text) == [:definition("A", :text)]
 }
 
@@ -64,6 +64,7 @@ test fault_in {
   "A = text()"                            => "expected the line's end"
   `A = "list"(text)`                      => "expected the line's end"
   "A = text\rB = text"                    => "expected the line's end"
+  "A = text # \r\r\n"                     => "expected the line's end"
   "A = list(text))"                       => "expected the line's end"
   "A = list(text,)"                       => "expected `)`"
   "A = array(2 text)"                     => "expected `,`"
