@@ -479,6 +479,42 @@ fn gaps_beside_a_ring() {
   })
 }
 
+// These cases, and their time limit, are the owner's.
+fn gaps_into_a_ring() {
+  within_ten_seconds("refuse 40,000 texts that lead into a hashed ring", () => {
+    var schema = numbered_ring()
+    _ = schema.fingerprint("T0")
+    direct = "T0 = text\ncheck T0 406a202b87a1b639"
+    boxed = "check Box a1c1892f5632dfcd\nBox = optional(T0)\nT0 = text"
+    many_times(() => check(unfilled_line(edit schema, direct) == 2, "a check of ours"))
+    many_times(() => check(unfilled_line(edit schema, boxed) == 1, "a check of a gap"))
+    check(schema.hashed_count() == 70_000, "what a refusal hashes")
+  })
+
+  within_ten_seconds("accept 20,000 that do", () => {
+    var schema = Schema.new()
+    for at in 0..70_000 {
+      schema.define("L{at}", :list(:named("L{(at + 1) % 70_000}")))
+    }
+
+    _ = schema.fingerprint("L0")
+    text = "check Box eb94ad05a275e0d3\nBox = optional(L0)\nL0 = list(L0)"
+    many_times(() => {
+      check(schema.fill_gaps(text) == Filled { checked: ["Box"], conflicts: ["L0"] }, "a box")
+      check("{schema.fingerprint("Box")}" == "eb94ad05a275e0d3", "a box's fingerprint")
+    })
+  })
+}
+
+// Does some small work 20,000 times. It gives up after ten seconds, since it might take an hour.
+fn many_times<E>(work: fn() fails E) fails E | TooSlow {
+  start = Clock.monotonic()
+  for done in 0..20_000 {
+    if Clock.monotonic() - start >= 10s { fail TooSlow { about: "only {done} of 20,000 calls" } }
+    work()
+  }
+}
+
 fn within_ten_seconds<E>(label: Str, work: fn() fails E) fails E | TooSlow {
   start = Clock.monotonic()
   timed(label, work)
@@ -507,4 +543,5 @@ fn main() {
   owners_texts()
   tangled_gaps(size)
   gaps_beside_a_ring()
+  gaps_into_a_ring()
 }
