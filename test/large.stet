@@ -506,6 +506,63 @@ fn gaps_into_a_ring() {
   })
 }
 
+// The ways in which a type can reach a great deal.
+type Bulk = ring | tangle | chain | aliases | nesting | wide_record | long_names
+
+// Defines Big, and returns whether it has the structure of `Big = list(Big)`.
+fn define_big(edit schema: Schema, bulk: Bulk, size: Int) -> Bool {
+  var rng = random.new(6)
+  for at in 0..size {
+    next: Type = :named("Fare {(at + 1) % size}")
+    schema.define("Fare {at}", match bulk {
+      :ring => :list(next)
+      :tangle => fare(at, (at + 1) % size, rng.below(size))
+      :chain => if at + 1 < size { :list(next) } else { :text }
+      :aliases => if at + 1 < size { next } else { :list(next) }
+      :nesting | :wide_record | :long_names => break
+    })
+  }
+
+  var big: Type = :named("Big")
+  match bulk {
+    :ring | :tangle | :chain | :aliases => big = :named("Fare 0")
+    :nesting => for _ in 0..size { big = :list(take big) }
+    :wide_record => big = :record(List<Field>.filled_by(size, at => ("{at}", :named("Big"))))
+    :long_names => {
+      long = "x".repeat(100 * size)
+      schema.define(long, :list(:named("Big")))
+      big = :record([(long, :named(long))])
+    }
+  }
+
+  schema.define("Big", big)
+  bulk is :ring | :aliases | :nesting
+}
+
+// A small text is quick whatever our hashed types reach, and however its check leads into them.
+fn gaps_into_bulk(bulk: Bulk, size: Int) {
+  var ours = Schema.new(), theirs = Schema.new()
+  is_alike = define_big(edit ours, bulk, size)
+  _ = ours.fingerprint("Big")
+  count = ours.hashed_count()
+  _ = theirs.read_text("""
+    Big = list(Big)
+    Alias = Big
+    Box = optional(Big)
+    Loop = record(big: Big, next: Loop)
+    Turn = list(Big)
+    """)
+
+  timed("fill gaps from small texts that lead into: {bulk}", () => {
+    for name in ["Big", "Alias", "Box", "Loop", "Turn"] {
+      text = theirs.type_text(name)
+      many_times(() => check((unfilled_line(edit ours, text) is none) == is_alike, "{bulk} {name}"))
+    }
+  })
+
+  check(ours.hashed_count() == count, "what filling gaps hashes")
+}
+
 // Does some small work 20,000 times. It gives up after ten seconds, since it might take an hour.
 fn many_times<E>(work: fn() fails E) fails E | TooSlow {
   start = Clock.monotonic()
@@ -544,4 +601,5 @@ fn main() {
   tangled_gaps(size)
   gaps_beside_a_ring()
   gaps_into_a_ring()
+  for bulk in Bulk.all { gaps_into_bulk(bulk, size) }
 }
