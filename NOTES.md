@@ -43,6 +43,8 @@
 15. Whatever the names are, a printed path, difference or failure has no character below 32, nor 127.
     Two different paths never print the same.
 16. No text is accepted with a carriage return that's neither before a line feed nor its last byte.
+17. When each type of ours that a text's checks lead into has its fingerprint, the time to fill gaps
+    depends on the text, and not on how much those types reach.
 
 ## Other rules
 - Field names and type names are compared byte for byte, with no folding of case or Unicode. Any

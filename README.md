@@ -187,9 +187,13 @@ Cents, the fault would be `:check_conflicts("Tax")`, at the check's line. Read s
 new schema, and ask for the `difference`. A conflict that spoils no check is only listed.
 
 To judge that, a text with a conflict has its checks hashed a second time, with your definitions in
-place of its own. That isn't kept or counted either. It covers all that the checks would reach, so
-**a small text costs as much as the part of your schema that its checks lead into.** The rest of the
-schema costs nothing.
+place of its own. That isn't kept or counted either. It stops at each type of yours that already has
+its fingerprint, so if the checks lead only into those, the time depends on the text, and not on how
+much they reach. **But if a check leads into a type that hasn't been fingerprinted, a small text
+costs as much as hashing that type and what it reaches, each time it's sent.** An edit puts every
+type that reaches it back in that state. So after your edits, and after a text has added types, call
+`fingerprints()` before you fill gaps from an outsider. If that fails for a broken name, fingerprint
+the types one by one. A type that reaches a broken name can't be protected until that's mended.
 
 ## Speed
 A call's work grows nearly in step with the number of parts, and nothing recurses. These times are
@@ -210,6 +214,7 @@ from test/large.stet on one core, for a million types.
 | Filling an empty schema's gaps from the text with no check | 3 s |
 | Filling gaps from it when each type is checked, and is a conflict | 20 s |
 | Refusing a small text whose check leads through a conflict into that cycle | 9 s |
+| The same, once the cycle has been fingerprinted | 2 µs |
 | Reading, checking and writing a million lists, one inside another | 0.3 s |
 
 An edit to a type on a cycle rehashes the whole cycle, since all of it reaches the edit. In the same
@@ -296,8 +301,8 @@ order of their bytes (writing.stet). The lines that it writes for them are only 
 **11. A refused text changes nothing, and an accepted one keeps its checks.** For both ways of
 reading, it's proved that a refusal leaves the schema just as it was. It's also proved that a text
 is accepted only if each check matched a fingerprint that was worked out on the side, from
-definitions that are all in the schema afterward. That the schema's own `fingerprint` then gives the
-same one is only tested.
+definitions and kept hashes that are all in the schema afterward. That the schema's own
+`fingerprint` then gives the same one is only tested.
 
 Of `read_text`, it's proved that the text's definitions are all taken in, that no other changes, and
 that it discards the hashes of just the types that reach a change.
@@ -309,8 +314,9 @@ reading, such as storing and hashing, is only tested, on texts up to a million l
 **13. Filling gaps changes nothing that the schema had.** It's proved that whatever the text, no
 definition that the schema had changes, and no hash that it keeps is discarded or replaced. So a
 type that has been fingerprinted gets the same fingerprint afterward, and `hashed_count()` doesn't
-rise (proved.stet). That count leaves out the judging of checks, which after a conflict does hash
-copies of your types. For a type that's first asked about afterward, the rule is only tested.
+rise (proved.stet). That count leaves out the judging of checks, which hashes the text's
+own definitions, and after a conflict may hash copies of your types that have no fingerprint yet.
+For a type that's first asked about afterward, the rule is only tested.
 
 Of an accepted text, it's proved that just the definitions that the schema lacked are added. It's
 also proved that the conflicts are just the names that the two define differently, each once and in
@@ -328,6 +334,9 @@ as in a text, and that no two paths print the same (tests/wording.tests).
 **16. A stray carriage return is refused.** It's proved that neither way of reading accepts a text
 with a carriage return that's neither before a line feed nor its last byte. The refusal's line and
 fault are only tested, and so is that a carriage return which ends a line is accepted.
+
+**17. Filling gaps doesn't pay for what's been fingerprinted.** This is only tested, with large
+types of seven shapes (test/large.stet).
 
 It's also proved that a definition with no repeated field name is accepted, that a refused one
 changes nothing, that a fingerprint comes back from its bytes unchanged, and that `from_bytes`

@@ -112,6 +112,10 @@ fn queue_fields(edit queue: List<Waiting>, fields: [Field]) -> Span {
   Span { start: u32(start), end: u32(queue.size) }
 }
 
+// This has no parts, so it describes no type, and is only for a definition that's never looked
+// into.
+pub fn Body.empty() -> Body { Body { parts: [], names: "" } }
+
 pub fn Body.name(self, part: Int) -> Str {
   claim result == @name_of(part)
 

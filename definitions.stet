@@ -166,6 +166,25 @@ pub fn Definitions.define_missing(edit self, other: Definitions) {
   }
 }
 
+// Adds a stand-in for a type that was hashed elsewhere. It has that type's identity and none of its
+// parts, so these definitions are then only good for hashing, which stops at it.
+pub fn Definitions.add_stand_in(edit self, name: Str, identity: Identity) {
+  proved require @is_sound() and @body_of(name) is none
+  claim @is_sound() and identical(@known(name), some(identity))
+  claim every other: Text {
+    other == name
+      or (@is_defined_as_in(old self, other) and identical(@known(other), (old self).known(other)))
+  }
+
+  proof edit_is_complete(self, name)
+  @define(name, Flattened { body: Body.empty(), mentions: [] })
+
+  // It mentions nothing, so there are no dependents to list.
+  spec defined = self
+  @entries[@ids[name]].state = :current(identity)
+  proof same_graph_is_tidy(self, defined)
+}
+
 // Lists the names that both define, and that `define_all` would edit, in the order of their bytes.
 pub fn Definitions.conflicts_with(self, other: Definitions) -> List<Text> {
   proved require @is_sound() and other.is_sound()
@@ -413,6 +432,19 @@ pub spec fn Definitions.has_all_of(self, other: Definitions) -> Bool {
   every name: Text {
     if other.body_of(name) is not none { @is_defined_as_in(other, name) }
   }
+}
+
+// Each name that `other` defines is defined the same here, or has the identity that's kept here.
+pub spec fn Definitions.bears_out(self, other: Definitions) -> Bool {
+  every name: Text {
+    if other.body_of(name) is not none {
+      @is_defined_as_in(other, name) or other.is_hashed_as_in(self, name)
+    }
+  }
+}
+
+pub spec fn Definitions.is_hashed_as_in(self, other: Definitions, name: Str) -> Bool {
+  other.known(name) is not none and identical(@known(name), other.known(name))
 }
 
 pub spec fn Definitions.is_gap_for(self, other: Definitions, name: Str) -> Bool {

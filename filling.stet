@@ -33,8 +33,9 @@ pub fn judge_checks(ours: Definitions, contents: Contents) -> ProofOnly<Definiti
   proof_only(all)
 }
 
-// Returns all that the checked types would reach once the gaps were filled. The rest of the schema
-// costs nothing, however large it is.
+// Returns what the checked types would reach once the gaps were filled, as far as the types that we
+// have hashed. Those reach no gap, so their identities will stay as they are. The rest of the
+// schema costs nothing, however large it is.
 fn preview(ours: Definitions, contents: Contents) -> Definitions {
   proved require ours.is_sound()
   claim result.is_sound() and is_preview(result, ours, contents.definitions)
@@ -45,8 +46,14 @@ fn preview(ours: Definitions, contents: Contents) -> Definitions {
     invariant all.is_sound() and is_preview(all, ours, contents.definitions)
 
     if all.defines(name) { continue }
+    if ours.ids.get(name) is some(id) and ours.identity(id) is some(identity) {
+      all.add_stand_in(name, identity)
+      continue
+    }
+
     flat = definition_in(ours, name) else definition_in(contents.definitions, name) else continue
     waiting.extend(flat.mentions)
+    proof definitions.edit_is_complete(all, name)
     all.define(name, flat)
   }
 
@@ -64,14 +71,16 @@ fn definition_in(all: Definitions, name: Str) -> Flattened? {
   all.flattened(try all.ids.get(name))
 }
 
-// Each definition is ours, or else is the text's for a name that we don't define.
+// Each name has the identity that we keep for it, or else our definition, or else the text's.
 pub spec fn is_preview(all: Definitions, ours: Definitions, theirs: Definitions) -> Bool {
   every name: Text {
     if all.body_of(name) is not none {
-      if ours.body_of(name) is none {
-        all.is_defined_as_in(theirs, name)
-      } else {
+      if ours.known(name) is not none {
+        all.is_hashed_as_in(ours, name)
+      } else if ours.body_of(name) is not none {
         all.is_defined_as_in(ours, name)
+      } else {
+        all.is_defined_as_in(theirs, name)
       }
     }
   }

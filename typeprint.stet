@@ -226,7 +226,7 @@ pub fn Schema.fill_gaps(edit self, text: Str) -> Filled fails Refusal {
       and if (old @definitions).has_no_gap_for(contents.definitions) { identical(self, old self) }
   }
 
-  // Each check was met among definitions that are all in the schema now.
+  // Each check was met among definitions and identities that are all in the schema now.
   claim if succeeds {
     contents = reading.accept(text)
     judged: Definitions = if result.conflicts.is_empty() {
@@ -235,7 +235,7 @@ pub fn Schema.fill_gaps(edit self, text: Str) -> Filled fails Refusal {
       filling.judge_checks(old @definitions, contents)
     }
 
-    @definitions.has_all_of(judged)
+    @definitions.bears_out(judged)
       and every check in contents.checks { reading.is_met(judged, check) }
   }
 
