@@ -111,6 +111,26 @@ test refused {
     "line 5: Cents has the fingerprint fc82b8eed253c995, and not the stated one"
 }
 
+const tax_text = """
+  check Tax a14cd4b6316fcddf
+  Cents = unsigned(32)
+  Fare = record(amount: Cents, rules: list(Rule))
+  Route = text
+  Rule = record(carrier: chars(3), fares: list(Fare))
+  Tax = record(amount: Cents, rule: Rule)
+  """
+
+test "a refusal names the conflicts that the checked type reaches, even harmless ones" {
+  var schema = airline()
+  if each(false, true) { _ = schema.fingerprints() }
+  words = "line 1: Tax wouldn't have the stated fingerprint, since it reaches a conflict"
+  expect ("{schema.fill_gaps(tax_text)}" catch e { "{e}" }) == "{words}: Rule"
+
+  schema.define("Cents", :signed(32))
+  schema.define("Fare", :record([("amount", :unsigned(32)), ("rules", :list(:named("Rule")))]))
+  expect ("{schema.fill_gaps(tax_text)}" catch e { "{e}" }) == "{words}: Cents, Fare, Rule"
+}
+
 test "a checked type mustn't reach a name of ours that would stay broken" {
   ours = each("A = A\n", "A = Nope\n", "A = B\n")
   var schema = schema_of(ours)
