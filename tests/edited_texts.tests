@@ -102,7 +102,7 @@ fn is_read_as_in_model(edit rng: Rng, style: Style, text: Str) -> Bool {
 
       definitions[name] = whole
     }
-  } catch text_model.RefusedAt { line } {
+  } catch text_model.RefusedAt { line, .. } {
     _ = schema.read_text(text) catch refusal {
       expect refusal.line == line
       is_accepted = false

@@ -158,6 +158,18 @@ test "so is one that leaves the checked type with its stated fingerprint" {
   expect "{schema.fingerprint("Fare")}" == "4caa9182382a6e62"
 }
 
+// The text has no fault of its own, so only a conflict can make a schema refuse it.
+fn expect_spoiled(edit schema: Schema, text: Str, line: Int, conflicts: [Text]) {
+  _ = schema.fill_gaps(text) catch refusal {
+    expect refusal.line == line and not conflicts.is_empty()
+    spelled = conflicts.map(name => text_model.type_name(name)).join(", ")
+    expect "{refusal}".ends_with("since it reaches a conflict: {spelled}")
+    return
+  }
+
+  panic("the text was accepted")
+}
+
 // Fills the gaps twice, in a schema that has these definitions and has hashed some of them.
 fn compare_with_model(edit rng: Rng, ours: Definitions, text: Str) {
   var schema = samples.schema_of(ours)
@@ -172,8 +184,8 @@ fn compare_with_model(edit rng: Rng, ours: Definitions, text: Str) {
     answer = Filled { checked: filling.checked, conflicts: filling.conflicts }
     for _ in 0..2 { expect schema.fill_gaps(text) == answer }
     definitions = filling.definitions
-  } catch text_model.RefusedAt { line } {
-    for _ in 0..2 { expect schema.fill_gaps(text) fails Refusal { line, .. } }
+  } catch text_model.RefusedAt { line, conflicts } {
+    for _ in 0..2 { expect_spoiled(edit schema, text, line, conflicts) }
   }
 
   expect schema.whole_text() == text_model.whole_text(definitions)

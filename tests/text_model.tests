@@ -215,7 +215,9 @@ pub fn path_of(text: Str) -> List<Step>? {
 
 pub data Reading { definitions: Definitions = Map(), checks: List<Check> = [] }
 pub data Check { name: Text, stated: u64, line: Int }
-pub data RefusedAt { line: Int }
+
+// `conflicts` is empty unless they spoil a check.
+pub data RefusedAt { line: Int, conflicts: List<Text> = [] }
 
 fn Reading.add_statement(edit self, edit tokens: Tokens, line: Int) -> Bool? {
   if tokens.all.get(tokens.at + 1)?.text != "=" and tokens.eat("check") {
@@ -239,17 +241,16 @@ pub fn reading_of(text: Str) -> Reading {
     if reading.add_statement(edit tokens, line) != true { fail RefusedAt { line } }
   }
 
-  judge(reading.definitions, reading.checks)
+  for check in reading.checks {
+    if not is_met(reading.definitions, check) { fail RefusedAt { line: check.line } }
+  }
+
   reading
 }
 
-fn judge(definitions: Definitions, checks: [Check]) {
-  for Check { name, stated, line } in checks {
-    if not model.broken_names(definitions, [name]).is_empty()
-        or fingerprint_of(definitions, name) != stated {
-      fail RefusedAt { line }
-    }
-  }
+fn is_met(definitions: Definitions, check: Check) -> Bool {
+  model.broken_names(definitions, [check.name]).is_empty()
+    and fingerprint_of(definitions, check.name) == check.stated
 }
 
 // `definitions` are the schema's, once its gaps are filled.
@@ -267,7 +268,15 @@ pub fn filling_of(ours: Definitions, text: Str) -> Filling {
   }
 
   // Rule 11 holds for this way of reading too.
-  judge(definitions, reading.checks)
+  for check in reading.checks {
+    if is_met(definitions, check) { continue }
+    reached = model.names_reached(reading.definitions, check.name)
+    fail RefusedAt {
+      line: check.line,
+      conflicts: conflicts.filter(name => reached.has(name)).sorted(),
+    }
+  }
+
   checked = reading.checks.map(check => check.name)
   Filling { definitions, checked, conflicts: conflicts.sorted() }
 }
