@@ -1,12 +1,6 @@
 # Notes
 
 ## Open questions
-- Should filling gaps accept a text whose checked type would get another fingerprint here, or none,
-  because of a definition of ours that stays? A partner's checked Fare that brings a different Rule
-  is such a text. The ticket would accept it and list Rule as a conflict, but rule 11 says that a
-  checked type then has its stated fingerprint. For now rule 11 wins, and the text is refused at
-  that check's line. Any other conflict is only listed. To accept these too, limit rule 11 to
-  `read_text`.
 - Should printed names also escape Unicode's other controls, such as U+009B, U+2028 and the marks
   that reverse a line's direction? Some terminals and viewers act on them. For now a name prints just
   as the text form writes it, so those are in quotes but stand for themselves.
@@ -45,6 +39,8 @@
 16. No text is accepted with a carriage return that's neither before a line feed nor its last byte.
 17. When each type of ours that a text's checks lead into has its fingerprint, the time to fill gaps
     depends on the text, and not on how much those types reach.
+18. A refusal for a spoiled check lists just the conflicts that the checked type reaches in the text,
+    and there's always at least one.
 
 ## Other rules
 - Field names and type names are compared byte for byte, with no folding of case or Unicode. Any
@@ -79,3 +75,4 @@
 - Filling gaps refuses all that `read_text` does, with the same refusal, even for a fault in a
   definition that would be passed over. Only a text with no such fault is refused for a conflict,
   and then at the first check that wouldn't hold.
+- A checked type reaches itself, so it's in its refusal's list if it's a conflict.

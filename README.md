@@ -183,8 +183,11 @@ bytes. So another order of fields isn't a conflict, but an alias in place of its
 `fill_gaps` refuses all that `read_text` does, even for a fault in a definition that it would pass
 over. **It also refuses a text with a check that wouldn't hold in your schema,** so a checked type
 always has its stated fingerprint afterward. If the text above had a check of Tax with its 64-bit
-Cents, the fault would be `:check_conflicts("Tax")`, at the check's line. Read such a text into a
-new schema, and ask for the `difference`. A conflict that spoils no check is only listed.
+Cents, the fault would be `:check_conflicts("Tax", ["Cents"])`, at the check's line, and its words
+would end in `since it reaches a conflict: Cents`. The list has every conflict that the checked type
+reaches among the text's own definitions, sorted by bytes, whether or not each one spoils the check.
+To see how they differ, read the text into a new schema, and ask for the `difference`. If no check
+is spoiled, the text is accepted, and its conflicts are only listed.
 
 To judge that, a text with a conflict has its checks hashed a second time, with your definitions in
 place of its own. That isn't kept or counted either. It stops at each type of yours that already has
@@ -231,8 +234,8 @@ words after each say which part. Three gaps run through them:
 - **That a fingerprint is the right one for its type is only tested.** The proofs cover some stages
   of hashing, and when a hash is kept or discarded.
 - **What a text says is only tested:** which definitions and checks are found in it, whether it's
-  refused (but for rule 16), and at which line. The proofs of rules 11, 13 and 14 start from what
-  the reader found, so they wouldn't notice a check that it overlooked, or a good text that it
+  refused (but for rule 16), and at which line. The proofs of rules 11, 13, 14 and 18 start from
+  what the reader found, so they wouldn't notice a check that it overlooked, or a good text that it
   refused.
 - **The proofs are about calls that return.** Only rule 12's says that something ends or can't
   panic. Indexes and arithmetic are checked at run time where the compiler can't show that they're
@@ -337,6 +340,12 @@ fault are only tested, and so is that a carriage return which ends a line is acc
 
 **17. Filling gaps doesn't pay for what's been fingerprinted.** This is only tested, with large
 types of seven shapes (test/large.stet).
+
+**18. A spoiled check's refusal lists its conflicts.** It's proved that if `fill_gaps` refuses a
+text that `read_text` accepts, the refusal has the name and line of one of the text's checks. It's
+also proved that its list has just the conflicts that this type reaches in the text, each once and
+in the order of their bytes. That there's at least one is checked on every call, and an empty list
+would panic. That this is the first check to be spoiled, and the words for the list, are only tested.
 
 It's also proved that a definition with no repeated field name is accepted, that a refused one
 changes nothing, that a fingerprint comes back from its bytes unchanged, and that `from_bytes`

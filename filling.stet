@@ -1,6 +1,7 @@
 // Judges whether a text's checks would still hold once it had filled a schema's gaps, where the
 // schema's own definitions stay. The schema is only read, so a refusal has nothing to undo.
 import ./body { Flattened }
+import ./broken
 import ./definitions { Definitions }
 import ./reading { Check, Contents }
 import ./refresh { Refresher }
@@ -20,6 +21,8 @@ pub fn judge_checks(ours: Definitions, contents: Contents) -> ProofOnly<Definiti
       and every check in contents.checks { reading.is_met(result, check) }
   }
 
+  claim if fails refusal { names_its_conflicts(refusal, ours, contents) }
+
   var all = preview(ours, contents), refresher = Refresher.new()
   for at, check in contents.checks {
     invariant is_preview(all, ours, contents.definitions)
@@ -27,10 +30,26 @@ pub fn judge_checks(ours: Definitions, contents: Contents) -> ProofOnly<Definiti
 
     Check { line, name, stated } = check
     is_met = (reading.fingerprint_in(edit all, edit refresher, name) == stated) catch _ { false }
-    if not is_met { fail Refusal { line, fault: :check_conflicts(name) } }
+    if is_met { continue }
+
+    conflicts = conflicts_reached(ours, contents.definitions, name)
+    if conflicts.is_empty() {
+      panic("only a conflict can spoil a check that the text has met")
+    }
+
+    fail Refusal { line, fault: :check_conflicts(name, conflicts) }
   }
 
   proof_only(all)
+}
+
+// This follows the text's definitions and not ours, so its cost depends only on the text.
+fn conflicts_reached(ours: Definitions, theirs: Definitions, checked: Str) -> List<Text> {
+  proved require ours.is_sound() and theirs.is_sound()
+  claim are_conflicts_reached(result, ours, theirs, checked)
+
+  reached = Set.of(broken.search(theirs.entries, [theirs.ids[checked]]))
+  ours.conflicts_with(theirs).filter(name => reached.has(theirs.ids[name]))
 }
 
 // Returns what the checked types would reach once the gaps were filled, as far as the types that we
@@ -83,5 +102,25 @@ pub spec fn is_preview(all: Definitions, ours: Definitions, theirs: Definitions)
         all.is_defined_as_in(theirs, name)
       }
     }
+  }
+}
+
+// The refusal is for one of the text's checks, and lists just the conflicts that its type reaches
+// in the text, of which there's at least one.
+pub spec fn names_its_conflicts(refusal: Refusal, ours: Definitions, contents: Contents) -> Bool {
+  :check_conflicts(checked, listed) = refusal.fault else return false
+  (any check in contents.checks { check.name == checked and check.line == refusal.line })
+    and are_conflicts_reached(listed, ours, contents.definitions, checked)
+    and not listed.is_empty()
+}
+
+spec fn are_conflicts_reached(
+  listed: [Text],
+  ours: Definitions,
+  theirs: Definitions,
+  checked: Str,
+) -> Bool {
+  definitions.are_in_order(listed) and every name: Text {
+    listed.has(name) == (ours.is_conflict(theirs, name) and theirs.reaches(checked, name))
   }
 }

@@ -23,8 +23,9 @@ pub type Fault =
   | wrong_fingerprint(Text, Fingerprint)  // The text gives this checked type this one instead.
   | no_fingerprint(Text, Unresolved)      // In the text, this checked type reaches a broken name.
   // Only filling gaps gives this. The text meets this type's check, but the type reaches a conflict
-  // that would leave it with another fingerprint in the schema, or with none.
-  | check_conflicts(Text)
+  // that would leave it with another fingerprint in the schema, or with none. The list has every
+  // conflict that it reaches in the text, harmless or not, in the order of their bytes.
+  | check_conflicts(Text, List<Text>)
 
 // Names come from outsiders, so they're spelled as in a text, where none can break a line.
 pub Fault is Shown {
@@ -48,8 +49,11 @@ pub Fault is Shown {
 
         "{spelling.of_type(name)} can't be checked, since {reason}"
       }
-      :check_conflicts(name) =>
-        "{spelling.of_type(name)} wouldn't have the stated fingerprint, since it reaches a conflict"
+      :check_conflicts(name, conflicts) => {
+        listed = conflicts.map(other => spelling.of_type(other)).join(", ")
+        reason = "it reaches a conflict: {listed}"
+        "{spelling.of_type(name)} wouldn't have the stated fingerprint, since {reason}"
+      }
     }
   }
 }

@@ -211,7 +211,8 @@ pub fn Schema.read_text(edit self, text: Str) -> List<Text> fails Refusal {
 
 // Takes in just those of a text's definitions whose names aren't defined here. It refuses all that
 // `read_text` does, and also a text with a check that wouldn't hold here, because a definition of
-// ours stays. A refused text changes nothing.
+// ours stays. That refusal lists the conflicts that the checked type reaches in the text. A refused
+// text changes nothing.
 pub fn Schema.fill_gaps(edit self, text: Str) -> Filled fails Refusal {
   claim if fails { identical(self, old self) }
   claim if parsing.has_stray_return(text) { fails }
@@ -237,6 +238,11 @@ pub fn Schema.fill_gaps(edit self, text: Str) -> Filled fails Refusal {
 
     @definitions.bears_out(judged)
       and every check in contents.checks { reading.is_met(judged, check) }
+  }
+
+  // A text that `read_text` would accept is refused only for a spoiled check.
+  claim if fails refusal and reading.accept(text) returns contents {
+    filling.names_its_conflicts(refusal, old @definitions, contents)
   }
 
   // Whatever the text says, none of our definitions changes, and no hash is discarded or made.

@@ -2,7 +2,7 @@
 // if a step were quadratic or recursive, and one that's far too slow fails. An argument sets the
 // number of types.
 import random
-import typeprint { Field, Filled, Schema, Type, Unresolved }
+import typeprint { Field, Filled, Refusal, Schema, Type, Unresolved }
 
 data WrongAnswer { about: Text }
 
@@ -414,9 +414,9 @@ fn owners_texts() {
   })
 }
 
-// Says on which line filling a schema's gaps is refused.
-fn unfilled_line(edit schema: Schema, text: Str) -> Int? {
-  _ = schema.fill_gaps(text) catch refusal { return refusal.line }
+// Says why filling a schema's gaps is refused.
+fn unfilled(edit schema: Schema, text: Str) -> Refusal? {
+  _ = schema.fill_gaps(text) catch refusal { return refusal }
   none
 }
 
@@ -444,7 +444,16 @@ fn tangled_gaps(size: Int) {
 
   timed("refuse a small text whose check leads into that cycle", () => {
     small = "\"Fare 0\" = text\ncheck \"Fare 0\" 406a202b87a1b639"
-    check(unfilled_line(edit ours, small) == 2, "a check that wouldn't hold")
+    check(unfilled(edit ours, small)?.line == 2, "a check that wouldn't hold")
+  })
+
+  ours.define("Our Fare 0", :text)
+  timed("refuse the large text, and list all of its conflicts", () => {
+    fault = unfilled(edit ours, checked)?.fault
+    check(
+      fault is some(:check_conflicts(_, listed)) and listed == all.keys().sorted(),
+      "a long list",
+    )
   })
 
   check(ours.hashed_count() == 0, "what filling gaps hashes")
@@ -474,7 +483,7 @@ fn gaps_beside_a_ring() {
   schema.define("Terms", :text)
   within_ten_seconds("the same with one that's refused", () => {
     for _ in 0..20_000 {
-      check(unfilled_line(edit schema, text) == 1, "a small refusal")
+      check(unfilled(edit schema, text)?.line == 1, "a small refusal")
     }
   })
 }
@@ -486,8 +495,10 @@ fn gaps_into_a_ring() {
     _ = schema.fingerprint("T0")
     direct = "T0 = text\ncheck T0 406a202b87a1b639"
     boxed = "check Box a1c1892f5632dfcd\nBox = optional(T0)\nT0 = text"
-    many_times(() => check(unfilled_line(edit schema, direct) == 2, "a check of ours"))
-    many_times(() => check(unfilled_line(edit schema, boxed) == 1, "a check of a gap"))
+    for_t0 = Refusal { line: 2, fault: :check_conflicts("T0", ["T0"]) }
+    for_box = Refusal { line: 1, fault: :check_conflicts("Box", ["T0"]) }
+    many_times(() => check(unfilled(edit schema, direct) == for_t0, "a check of ours"))
+    many_times(() => check(unfilled(edit schema, boxed) == for_box, "a check of a gap"))
     check(schema.hashed_count() == 70_000, "what a refusal hashes")
   })
 
@@ -556,7 +567,7 @@ fn gaps_into_bulk(bulk: Bulk, size: Int) {
   timed("fill gaps from small texts that lead into: {bulk}", () => {
     for name in ["Big", "Alias", "Box", "Loop", "Turn"] {
       text = theirs.type_text(name)
-      many_times(() => check((unfilled_line(edit ours, text) is none) == is_alike, "{bulk} {name}"))
+      many_times(() => check((unfilled(edit ours, text) is none) == is_alike, "{bulk} {name}"))
     }
   })
 

@@ -1,6 +1,6 @@
 // Rules 11, 13 and 14, on the texts that fill a schema's gaps.
 import random { Rng }
-import typeprint { Filled, Refusal, Schema }
+import typeprint { Fault, Filled, Refusal, Schema }
 import ./model { Definitions }
 import ./samples
 import ./text_model
@@ -104,9 +104,10 @@ test refused {
   "Cents = record(a: text, a: text)"          => "line 1: two fields are named a"
   fare_check                                  => "line 1: Fare can't be checked, since the text doesn't define Fare"
   "Tax = text\n" + other_fare                 =>
-    "line 2: Fare wouldn't have the stated fingerprint, since it reaches a conflict"
+    "line 2: Fare wouldn't have the stated fingerprint, since it reaches a conflict: Rule"
   "check Cents fc82b8eed253c995\ncheck Tax 406a202b87a1b639\nTax = Route\nRoute = text\n"
-    + other_fare                              => "line 2: Tax wouldn't have the stated fingerprint, since it reaches a conflict"
+    + other_fare                              =>
+      "line 2: Tax wouldn't have the stated fingerprint, since it reaches a conflict: Route"
   other_fare + "check Cents 0000000000000000" =>
     "line 5: Cents has the fingerprint fc82b8eed253c995, and not the stated one"
 }
@@ -129,6 +130,25 @@ test "a refusal names the conflicts that the checked type reaches, even harmless
   schema.define("Cents", :signed(32))
   schema.define("Fare", :record([("amount", :unsigned(32)), ("rules", :list(:named("Rule")))]))
   expect ("{schema.fill_gaps(tax_text)}" catch e { "{e}" }) == "{words}: Cents, Fare, Rule"
+  expect schema.fill_gaps(tax_text) fails Refusal {
+    line: 1,
+    fault: :check_conflicts("Tax", ["Cents", "Fare", "Rule"]),
+  }
+}
+
+test "it follows the text's definitions and not ours, and hands over the names as they are" {
+  var schema = schema_of("A = list(Ours)\nOurs = text\n\"text\" = text\n\"\\x0a\" = text")
+  text = """
+    check A 406a202b87a1b639
+    A = "text"
+    "text" = "\\x0a"
+    "\\x0a" = Gap
+    Gap = text
+    Ours = boolean
+    """
+  fault: Fault = :check_conflicts("A", ["\n", "A", "text"])
+  expect schema.fill_gaps(text) fails Refusal { line: 1, fault: found } and found == fault
+  expect "{fault}".ends_with(`a conflict: "\x0a", A, "text"`)
 }
 
 test "a checked type mustn't reach a name of ours that would stay broken" {
@@ -136,7 +156,7 @@ test "a checked type mustn't reach a name of ours that would stay broken" {
   var schema = schema_of(ours)
   expect schema.fill_gaps("B = A\nA = text\ncheck B 406a202b87a1b639") fails Refusal {
     line: 3,
-    fault: :check_conflicts("B"),
+    fault: :check_conflicts("B", ["A"]),
   }
 
   expect schema.whole_text() == ours
@@ -162,6 +182,7 @@ test "so is one that leaves the checked type with its stated fingerprint" {
 fn expect_spoiled(edit schema: Schema, text: Str, line: Int, conflicts: [Text]) {
   _ = schema.fill_gaps(text) catch refusal {
     expect refusal.line == line and not conflicts.is_empty()
+    expect refusal.fault is :check_conflicts(_, listed) and listed == conflicts
     spelled = conflicts.map(name => text_model.type_name(name)).join(", ")
     expect "{refusal}".ends_with("since it reaches a conflict: {spelled}")
     return
