@@ -142,6 +142,19 @@ hashes all that the text's checks reach,** apart from the schema. That work isn'
 `hashed_count()`. The reader sets no limit on a text's size, and a text can take about 100 times its
 size in memory, so limit what you take from outsiders.
 
+**Only what a check reaches is protected against a cut:** that keeps its structure, or the text is
+refused. A text has no end mark, so one that's cut short may still be valid. `whole_text()` has no
+check, and if its `Cents = unsigned(32)` is cut to `Cents = uns`, reading it makes Cents an alias for
+the undefined `uns`. A cut at a line's end just loses the later definitions. So where a file or a
+message might be cut:
+- Send `type_text`, whose check comes first and reaches all the rest. For a whole schema, define one
+  record with a field for each of your types, and send that record's text.
+- In a text that you edit by hand, keep the checks at the top, since a cut takes later ones with it.
+- See that the checked names that you get back are the ones that you expect. A text that's cut
+  before its first check may be accepted, and then has none.
+- A type that reaches a broken name can't be checked. Send the text's size or a checksum with it,
+  and compare that before you read it.
+
 ## Taking just the definitions that you lack
 `read_text` replaces whatever has the same name, so a partner's Rule would overwrite yours, and
 change your Fare's fingerprint. `fill_gaps` never changes a definition or a fingerprint that you

@@ -84,5 +84,9 @@ comment's own line, unless the comment is within a definition or follows one on 
 Types may nest to any depth, so a reader of outsiders' texts shouldn't recurse. This package also
 refuses one definition whose field names add up to 4 GiB or more, since it can't store that.
 
+A text has no end mark, so one that's cut short may still be valid: `Cents = uns` makes Cents an
+alias. **Only what a check reaches is protected against a cut,** and only if the check stands before
+the cut. So put checks first, as one type's text does. A whole schema's text has no such protection.
+
 This package can also read a text just to fill a schema's gaps, which README.md describes. The form
 is the same.
