@@ -146,7 +146,6 @@ pub proof fn identities_of_scalars_are_right(ours: Definitions, theirs: Definiti
     follow(ours, :missing, path) == :missing and follow(theirs, :missing, path) == :missing
   } by {
     stays_missing(ours, path)
-    stays_missing(theirs, path)
   }
 }
 

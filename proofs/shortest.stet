@@ -208,19 +208,6 @@ spec fn is_searched_to(types: Types, pairs: [Pair], done: Int) -> Bool {
     and (done == pairs.size or every pair in pairs { pair.path.size <= pairs[done].path.size + 1 })
 }
 
-proof fn stays_covered(
-  types: Types,
-  pairs: [Pair],
-  more: [Pair],
-  depth: Int,
-  left: Place,
-  right: Place,
-) {
-  require is_covered(types, pairs, depth, left, right)
-  require pairs.size <= more.size and every at in 0..pairs.size { identical(more[at], pairs[at]) }
-  claim is_covered(types, more, depth, left, right)
-}
-
 proof fn top_is_covered(types: Types, pairs: [Pair]) {
   require covers(types.ours, types.theirs, pairs, types.left, types.right),
     every pair in pairs { pair.path.is_empty() }
@@ -240,8 +227,6 @@ proof fn one_more_child(types: Types, pairs: [Pair], more: [Pair], parent: Int, 
   require covers(types.ours, types.theirs, more, left, right)
 
   claim is_searched_to(types, more, parent) and covers_children(types, more, pair, done + 1)
-
-  stays_covered(types, pairs, more, 0, types.left, types.right)
 }
 
 proof fn one_more_pair(types: Types, pairs: [Pair], done: Int) {
