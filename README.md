@@ -247,10 +247,10 @@ words after each say which part. Three gaps run through them:
 - **That a fingerprint is the right one for its type is only tested.** The proofs cover some stages
   of hashing, and when a hash is kept or discarded.
 - **What a text says is only tested:** which definitions and checks are found in it, whether it's
-  refused (but for rule 16), and at which line. The proofs of rules 11, 13, 14 and 18 start from
+  refused (but for rule 10), and at which line. The proofs of rules 8, 11 and 12 start from
   what the reader found, so they wouldn't notice a check that it overlooked, or a good text that it
   refused.
-- **The proofs are about calls that return.** Only rule 12's says that something ends or can't
+- **The proofs are about calls that return.** Only rule 9's says that something ends or can't
   panic. Indexes and arithmetic are checked at run time where the compiler can't show that they're
   safe.
 
@@ -269,17 +269,19 @@ proved (format.stet), but not the code that joins them:
 Two parts of a cycle are merged only if their hashes and links match. That's checked on every call,
 and a mismatch would panic.
 
-**3. An edit spares the types that can't reach it.** It's proved that if such a type has been
-fingerprinted, it gets the same fingerprint after a `define` or a `remove`, with nothing hashed
-again (proved.stet). For one that's first asked about after the edit, this is only tested.
+**3. An edit spares the types that can't reach it, and nothing out of date is used.** These are
+proved:
+- An edit changes no other definition, and discards the hashes of just the types that reach it.
+  Defining a type as it was changes nothing.
+- A kept hash is never replaced, and `fingerprint` and `fingerprints` return the kept ones.
+- So if a type has been fingerprinted and can't reach a `define` or a `remove`, it gets the same
+  fingerprint afterward, with nothing hashed again (proved.stet).
 
-**4. Nothing out of date is used, and nothing else is hashed again.** It's proved that an edit
-changes no other definition, and discards the hashes of just the types that reach it. It's also
-proved that defining a type as it was changes nothing, that a kept hash is never replaced, and that
-`fingerprint` and `fingerprints` return the kept ones. It's only tested that a new hash is the one
-that a partner would get from scratch, and that a type gets one once its broken names are mended.
+For a type that's first asked about after the edit, that's only tested. It's also only tested that a
+new hash is the one that a partner would get from scratch, and that a type gets one once its broken
+names are mended.
 
-**5. A path separates the types, and is the shortest.** It's proved that a reported path leads to
+**4. A path separates the types, and is the shortest.** It's proved that a reported path leads to
 the `left` and `right` that come with it, that those differ, and that `difference` fails only if one
 of the types reaches a broken name (paths.stet). If either schema has hashed nothing, it's also
 proved that:
@@ -291,30 +293,28 @@ Once both schemas have hashed something, `difference` skips types whose hashes a
 depend on the hashes being right, which is only tested. So are the choice among equally short paths,
 and the name that a failure gives.
 
-**6. Fingerprints never change.** It's proved that the tags and the byte order are those in
+**5. Fingerprints never change.** It's proved that the tags and the byte order are those in
 format.stet, and that `bytes()` gives the hash's first eight bytes in order. The rest, including a
 cycle's standard order, is tested against FORMAT.md's examples, which a separate program worked out.
 
-**7. A list has just the broken names that are reached.** It's proved that `broken_names` and
-`all_broken_names` give every undefined name and every name on an alias loop that's reached, and no
-other, each once and in the order of their bytes (broken.stet). That leaves only one possible list,
-whatever was asked or hashed before. Both calls only read the schema and can't fail, which the
-compiler checks.
+**6. A list has just the broken names that are reached, and is empty just when there's a
+fingerprint.** It's proved that `broken_names` and `all_broken_names` give every undefined name and
+every name on an alias loop that's reached, and no other, each once and in the order of their bytes
+(broken.stet). That leaves only one possible list, whatever was asked or hashed before. Both calls
+only read the schema and can't fail, which the compiler checks.
 
-**8. A type has a fingerprint exactly when its list is empty.** It's proved only that once
-`fingerprint` or `fingerprints` has succeeded, its list has no undefined name (proved.stet). It's
-only tested that the list has no alias loop either, that a type with an empty list gets a
-fingerprint, and that a failure is one of the list's entries.
+It's also proved that once `fingerprint` or `fingerprints` has succeeded, its list has no undefined
+name (proved.stet). It's only tested that the list has no alias loop either, that a type with an
+empty list gets a fingerprint, and that a failure is one of the list's entries.
 
-**9. What's written reads back the same.** This is only tested, on random schemas with odd names and
-broken ones. The writer and the reader are each compared with a slow model (tests/text_model.tests),
-the reader also on texts that are laid out another way, damaged or cut short.
+**7. What's written depends only on the definitions, and reads back the same.** It's proved that the
+writer picks just the names that the type reaches, or for a whole text just those that are defined,
+each once and in the order of their bytes (writing.stet). The lines that it writes for them, and
+reading them back, are only tested, on random schemas with odd names and broken ones. The writer and
+the reader are each compared with a slow model (tests/text_model.tests), the reader also on texts
+that are laid out another way, damaged or cut short.
 
-**10. What's written depends only on the definitions.** It's proved that the writer picks just the
-names that the type reaches, or for a whole text just those that are defined, each once and in the
-order of their bytes (writing.stet). The lines that it writes for them are only tested.
-
-**11. A refused text changes nothing, and an accepted one keeps its checks.** For both ways of
+**8. A refused text changes nothing, and an accepted one keeps its checks.** For both ways of
 reading, it's proved that a refusal leaves the schema just as it was. It's also proved that a text
 is accepted only if each check matched a fingerprint that was worked out on the side, from
 definitions and kept hashes that are all in the schema afterward. That the schema's own
@@ -323,42 +323,40 @@ definitions and kept hashes that are all in the schema afterward. That the schem
 Of `read_text`, it's proved that the text's definitions are all taken in, that no other changes, and
 that it discards the hashes of just the types that reach a change.
 
-**12. No text crashes the reader.** It's proved that parsing one definition or check always ends,
+**9. No text crashes the reader.** It's proved that parsing one definition or check always ends,
 and never panics or overflows the stack, short of running out of memory (parsing.stet). The rest of
 reading, such as storing and hashing, is only tested, on texts up to a million levels deep.
 
-**13. Filling gaps changes nothing that the schema had.** It's proved that whatever the text, no
-definition that the schema had changes, and no hash that it keeps is discarded or replaced. So a
-type that has been fingerprinted gets the same fingerprint afterward, and `hashed_count()` doesn't
-rise (proved.stet). That count leaves out the judging of checks, which hashes the text's
-own definitions, and after a conflict may hash copies of your types that have no fingerprint yet.
-For a type that's first asked about afterward, the rule is only tested.
-
-Of an accepted text, it's proved that just the definitions that the schema lacked are added. It's
-also proved that the conflicts are just the names that the two define differently, each once and in
-the order of their bytes.
-
-**14. Filling gaps twice gives the same answer.** It's proved that the second time changes nothing,
-and that if both times are accepted, they return the same (proved.stet). That the second time is
-accepted or refused as the first was is only tested.
-
-**15. A name can't forge printed words.** It's proved that a printed path, difference, broken name
-or failure has no character below 32, nor 127. That leaves out the refusal for a text that's outside
-the form, whose words are the parser's own and have no name. It's only tested that names are spelled
-as in a text, and that no two paths print the same (tests/wording.tests).
-
-**16. A stray carriage return is refused.** It's proved that neither way of reading accepts a text
+**10. A stray carriage return is refused.** It's proved that neither way of reading accepts a text
 with a carriage return that's neither before a line feed nor its last byte. The refusal's line and
 fault are only tested, and so is that a carriage return which ends a line is accepted.
 
-**17. Filling gaps doesn't pay for what's been fingerprinted.** This is only tested, with large
-types of seven shapes (test/large.stet).
+**11. Filling gaps changes nothing that the schema had, and doesn't pay for what's been
+fingerprinted.** These are proved:
+- Whatever the text, no definition that the schema had changes, and no hash that it keeps is
+  discarded or replaced. So a type that has been fingerprinted gets the same fingerprint afterward,
+  and `hashed_count()` doesn't rise (proved.stet).
+- An accepted text adds just the definitions that the schema lacked. The conflicts are just the
+  names that the two define differently, each once and in the order of their bytes.
+- After an accepted text, a second filling from it changes nothing, and if that's accepted too, it
+  returns the same (proved.stet).
 
-**18. A spoiled check's refusal lists its conflicts.** It's proved that if `fill_gaps` refuses a
+It's only tested that the second filling is accepted or refused as the first was, and that a type
+which is first asked about afterward has the fingerprint that it would have had. The count leaves
+out the judging of checks, which hashes the text's own definitions, and after a conflict may hash
+copies of your types that have no fingerprint yet. The time is only tested, with large types of
+seven shapes (test/large.stet).
+
+**12. A spoiled check's refusal lists its conflicts.** It's proved that if `fill_gaps` refuses a
 text that `read_text` accepts, the refusal has the name and line of one of the text's checks. It's
 also proved that its list has just the conflicts that this type reaches in the text, each once and
 in the order of their bytes. That there's at least one is checked on every call, and an empty list
 would panic. That this is the first check to be spoiled, and the words for the list, are only tested.
+
+**13. A name can't forge printed words.** It's proved that a printed path, difference, broken name
+or failure has no character below 32, nor 127. That leaves out the refusal for a text that's outside
+the form, whose words are the parser's own and have no name. It's only tested that names are spelled
+as in a text, and that no two paths print the same (tests/wording.tests).
 
 It's also proved that a definition with no repeated field name is accepted, that a refused one
 changes nothing, that a fingerprint comes back from its bytes unchanged, and that `from_bytes`

@@ -22,7 +22,7 @@ pub fn edit_spares_others(start: Schema, name: Str, edited: Str, replacement: Ty
   after == before and schema.hashed_count() == count
 }
 
-// Part of rule 8: a type that has been given a fingerprint has no undefined name in its list.
+// Part of rule 6: a type that has been given a fingerprint has no undefined name in its list.
 pub fn fingerprint_lacks_nothing(start: Schema, name: Str, missing: Str) -> Bool {
   claim result
 
@@ -42,7 +42,7 @@ pub fn fingerprints_lack_nothing(start: Schema, missing: Str) -> Bool {
   not schema.all_broken_names().has(:undefined(missing))
 }
 
-// Rule 13: a type keeps its fingerprint whatever text fills the gaps, and nothing is hashed to give
+// Rule 11: a type keeps its fingerprint whatever text fills the gaps, and nothing is hashed to give
 // that fingerprint again.
 pub fn filling_spares_fingerprints(start: Schema, name: Str, text: Str) -> Bool {
   claim result
@@ -55,7 +55,7 @@ pub fn filling_spares_fingerprints(start: Schema, name: Str, text: Str) -> Bool 
   after == before and schema.hashed_count() == count
 }
 
-// Part of rule 14: once a text has filled the gaps, filling them from it again changes nothing, and
+// Part of rule 11: once a text has filled the gaps, filling them from it again changes nothing, and
 // can't return another answer.
 pub fn second_filling_is_idle(start: Schema, text: Str) -> ProofOnly<Bool> {
   claim result

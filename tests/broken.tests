@@ -1,4 +1,4 @@
-// Rules 7 and 8, on the lists of broken names.
+// Rule 6, on the lists of broken names.
 import random { Rng }
 import typeprint { Schema, Type, Unresolved }
 import ./model { Definitions }

@@ -1,4 +1,4 @@
-// Rules 11, 13 and 14, on the texts that fill a schema's gaps.
+// Rules 8, 11 and 12, on the texts that fill a schema's gaps.
 import random { Rng }
 import typeprint { Fault, Filled, Refusal, Schema }
 import ./model { Definitions }

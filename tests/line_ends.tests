@@ -1,4 +1,4 @@
-// Rule 16: a carriage return that doesn't end a line is refused, since an editor may show what
+// Rule 10: a carriage return that doesn't end a line is refused, since an editor may show what
 // follows it as another line.
 import typeprint { Schema }
 import ./text_samples { airline }

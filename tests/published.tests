@@ -1,4 +1,4 @@
-// Rule 6. These are FORMAT.md's examples, which a Python program worked out from that page alone.
+// Rule 5. These are FORMAT.md's examples, which a Python program worked out from that page alone.
 // Partners keep fingerprints, so a change to any of them is a bug, even if the model agrees with
 // it.
 import typeprint { Field, Schema, Type }

@@ -1,4 +1,4 @@
-// Rules 9 and 11, on the texts that are accepted and refused.
+// Rules 7 and 8, on the texts that are accepted and refused.
 import random
 import typeprint { Fault, Fingerprint, Refusal, Schema }
 import ./text_samples { airline, cents_line, fare_check, fare_line, route_line, rule_line }

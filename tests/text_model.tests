@@ -267,7 +267,7 @@ pub fn filling_of(ours: Definitions, text: Str) -> Filling {
     }
   }
 
-  // Rule 11 holds for this way of reading too.
+  // Rule 8 holds for this way of reading too.
   for check in reading.checks {
     if is_met(definitions, check) { continue }
     reached = model.names_reached(reading.definitions, check.name)

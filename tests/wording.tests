@@ -1,4 +1,4 @@
-// Rule 15, on the words for paths, differences and failures, whose names come from outsiders.
+// Rule 13, on the words for paths, differences and failures, whose names come from outsiders.
 import random
 import typeprint { Difference, DuplicateField, Schema, Shape, Step }
 import ./text_model

@@ -1,4 +1,4 @@
-// Rule 10, and the text that's written.
+// Rule 7, and the text that's written.
 import random
 import typeprint { Schema, Type }
 import ./model
