@@ -208,6 +208,30 @@ test "a path's text shows a step into a field with no name" {
   expect difference_text(ours, theirs) == `"".a: text versus boolean`
 }
 
+test "two types that share a fingerprint still have a difference" {
+  var schema = schema_of([
+    ("A", :record([("lnmmdcbddchfball", :text)])),
+    ("B", :record([("ollfnelilbgnbmcj", :text)])),
+  ])
+
+  words = "lnmmdcbddchfball: text versus no such field"
+  expect schema.difference("A", schema, "B").map(found => "{found}") == words
+  for name in ["A", "B"] { expect "{schema.fingerprint(name)}" == "4a867ed8ab467628" }
+  expect schema.difference("A", schema, "B").map(found => "{found}") == words
+}
+
+test "the order of an enumeration's cases counts only if it's in their names" {
+  ours: Type = :choice([("economy", :record([])), ("first", :record([]))])
+  theirs: Type = :choice([("first", :record([])), ("economy", :record([]))])
+  expect "{print_of(ours)} {print_of(theirs)}" == "83aa4fe283d156e1 83aa4fe283d156e1"
+  expect difference_text(ours, theirs) is none
+
+  numbered: Type = :choice([("0 economy", :record([])), ("1 first", :record([]))])
+  swapped: Type = :choice([("0 first", :record([])), ("1 economy", :record([]))])
+  expect "{print_of(numbered)} {print_of(swapped)}" == "2987706e28a67333 8f382bba7ff6bf90"
+  expect difference_text(numbered, swapped) == `"0 economy": record versus no such field`
+}
+
 test "a difference isn't guessed at past a broken name" {
   schema = schema_of([("Trip", :list(:named("Leg"))), ("Echo", :named("Echo"))])
   expect schema.difference("Trip", schema, "Trip") fails :undefined("Leg")

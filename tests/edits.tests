@@ -2,6 +2,7 @@ import random { Rng }
 import typeprint { Fingerprint, Schema, Type }
 import ./model { Definitions }
 import ./samples { Spelling, Style }
+import ./text_samples
 
 const names: List<Text> = ["A", "B", "C", "D", "E", "F"]
 
@@ -83,4 +84,17 @@ test "an edit rehashes each type that reaches it once" (seed: u64) {
   expect schema.fingerprints() == fresh.fingerprints()
   reaching = definitions.count((name, _) => model.names_reached(definitions, name).has(edited))
   expect schema.hashed_count() == definitions.size + reaching
+}
+
+test "a copy keeps the hashes, and an edit to it leaves the original alone" {
+  var airline = text_samples.airline()
+  _ = airline.fingerprints()
+  var edited = copy airline
+  expect edited.hashed_count() == 4
+
+  edited.define("Cents", :unsigned(64))
+  expect "{edited.fingerprints()["Fare"]}" == "0ec59d7e8ae7e594" and edited.hashed_count() == 7
+  expect "{airline.fingerprints()["Fare"]}" == "4caa9182382a6e62" and airline.hashed_count() == 4
+  found = airline.difference("Fare", edited, "Fare") else panic("they differ")
+  expect "{found}" == "amount: unsigned(32) versus unsigned(64)"
 }

@@ -178,6 +178,28 @@ test "so is one that leaves the checked type with its stated fingerprint" {
   expect "{schema.fingerprint("Fare")}" == "4caa9182382a6e62"
 }
 
+test "a checked type may lead into a cycle of ours, hashed or not, and is written with it" {
+  var schema = airline()
+  is_hashed = each(false, true)
+  if is_hashed { _ = schema.fingerprints() }
+  check = "check Price 4caa9182382a6e62\n"
+  price_line = "Price = record(amount: unsigned(32), rules: list(Rule))\n"
+  text = check + price_line + "Rule = record(carrier: chars(2), fares: list(Price))\n"
+  expect schema.fill_gaps(text) == Filled { checked: ["Price"], conflicts: ["Rule"] }
+  expect schema.hashed_count() == if is_hashed { 4 } else { 0 }
+  expect schema.type_text("Price") == check + cents_line + fare_line + price_line + rule_line
+  expect schema.hashed_count() == if is_hashed { 5 } else { 4 }
+}
+
+test "a text can settle the fingerprint of a type of ours, outside any check" {
+  var schema = schema_of("Fare = record(tax: Tax)")
+  expect schema.fill_gaps("check Note 406a202b87a1b639\nNote = text\nTax = boolean")
+    == Filled { checked: ["Note"], conflicts: [] }
+  expect "{schema.fingerprint("Fare")}" == "cc53d02d2cd77b6a"
+  expect schema.fill_gaps("Tax = unsigned(32)") == Filled { checked: [], conflicts: ["Tax"] }
+  expect "{schema.fingerprint("Fare")}" == "cc53d02d2cd77b6a"
+}
+
 // The text has no fault of its own, so only a conflict can make a schema refuse it.
 fn expect_spoiled(edit schema: Schema, text: Str, line: Int, conflicts: [Text]) {
   _ = schema.fill_gaps(text) catch refusal {

@@ -16,6 +16,12 @@ test "a field's name can't forge a line, and is still handed over as it is" {
   expect found.path == [:field("x\nFare: agreed\u{1b}[2J")]
 }
 
+test "only ASCII's control characters are escaped" {
+  name = "a\u{9b}\u{2028}"
+  found = difference_of("record()", "record(\"{name}\": text)")
+  expect "{found}" == "\"{name}\": no such field versus text"
+}
+
 // Compares a type that has `text` in place of the @ with one that has `boolean` there.
 fn printed(pattern: Str) -> Text {
   "{difference_of(pattern.replace("@", "text"), pattern.replace("@", "boolean"))}"
