@@ -1,5 +1,5 @@
-// The named definitions, the references between them, and the identities that are up to date.
-part proofs/definitions
+// Stores the named definitions, and the references between them.
+part states, terms, proofs/definitions
 
 import ./body { Body, Flattened }
 import ./identity { Identity }
@@ -24,18 +24,8 @@ pub data Entry {
   state: State = :stale,
 }
 
-// The two ends of a reference know each other's positions, so that it can be unlinked without a
-// search. Only settled definitions are listed as dependents, so an edit never visits a stale one.
+// A settled definition's use is listed among its target's dependents, at this position.
 pub data Use { target: Id, position: u32 = 0 }
-pub data Dependent { user: Id, mention: u32 }
-
-// A definition that's current or broken is settled, and stays so until an edit that it reaches.
-// Whatever a current one refers to is current too, but a broken one may refer to stale ones.
-pub type State =
-  | stale
-  | open(u32)  // It's being hashed, and is at this position on the search's stack.
-  | current(Identity)
-  | broken(Id)  // It reaches this name, which is undefined or is an alias for itself.
 
 pub fn Definitions.new() -> Definitions {
   claim result.is_sound() and result.ids.is_empty()
@@ -56,10 +46,6 @@ pub fn Definitions.defines(self, name: Str) -> Bool {
 
 pub fn Definitions.body(self, id: Id) -> read Body fails Unresolved {
   @entries[id].body else fail :undefined(@entries[id].name)
-}
-
-pub fn Definitions.identity(self, id: Id) -> read Identity? {
-  if @entries[id].state is :current(identity) { identity } else { none }
 }
 
 // Says what's wrong with the name that a broken definition reaches.
@@ -313,199 +299,4 @@ fn Definitions.vacate_if_unused(edit self, id: Id, pending: ProofOnly<List<Use>>
   @entries[id] = Entry { name: "" }
   @vacant.push(id)
   proof same_counts(@entries, old @entries)
-}
-
-// Makes a definition stale, along with the settled ones that depend on it and no others. One that's
-// stale already may still have broken dependents.
-fn Definitions.invalidate(edit self, start: Id) {
-  proved require is_linked(@entries) and is_closed(@entries)
-  proved require @entries.get(start)?.state is not some(:open(_))
-  claim is_linked(@entries) and is_closed(@entries) and has_same_graph(@entries, old @entries)
-  claim @entries[start].state is :stale
-  claim if (old @entries)[start].state is :stale and (old @entries)[start].dependents.is_empty() {
-    identical(self, old self)
-  }
-
-  claim every id in 0..@entries.size { is_kept_or_stale(@entries, old @entries, start, id) }
-
-  proof depends_on_itself(@entries, start)
-  if @entries[start].state is not :stale { @make_stale(start) }
-  if @entries[start].dependents.is_empty() { return }
-
-  var waiting: List<Id> = [start]
-  while waiting.pop() is some(id) {
-    invariant is_spreading(@entries, old @entries, start, waiting)
-
-    while @entries[id].dependents.last()?.user is some(user) {
-      invariant is_spreading(@entries, old @entries, start, waiting + [id])
-
-      proof one_step_further(old @entries, user, id, start)
-      @make_stale(user)
-      waiting.push(user)
-    }
-  }
-}
-
-fn Definitions.make_stale(edit self, id: Id) {
-  proved require is_linked(@entries) and id < @entries.size and is_settled(@entries[id].state)
-  claim is_linked(@entries) and sets_state(@entries, old @entries, id, :stale)
-
-  @entries[id].state = :stale
-  for mention in 0..@entries[id].uses.size {
-    invariant is_partly_linked(@entries, id, mention, @entries[id].uses.size)
-
-    Use { target, position } = @entries[id].uses[mention]
-    @entries[target].dependents.swap_remove(position)
-    if @entries[target].dependents.get(position) is some(moved) {
-      @entries[moved.user].uses[moved.mention].position = position
-    }
-  }
-}
-
-pub fn Definitions.open(edit self, id: Id, position: u32) {
-  proved require is_linked(@entries) and id < @entries.size and @entries[id].state is :stale
-  claim is_linked(@entries) and sets_state(@entries, old @entries, id, :open(position))
-
-  @entries[id].state = :open(position)
-}
-
-pub fn Definitions.settle(edit self, id: Id, take state: State) {
-  proved require is_linked(@entries) and id < @entries.size
-  proved require @entries[id].state is :open(_) and is_settled(state)
-  claim is_linked(@entries) and sets_state(@entries, old @entries, id, old state)
-
-  @entries[id].state = state
-  for mention in 0..@entries[id].uses.size {
-    invariant sets_state(@entries, old @entries, id, old state)
-    invariant is_partly_linked(@entries, id, 0, mention)
-
-    target = @entries[id].uses[mention].target
-    @entries[id].uses[mention].position = u32(@entries[target].dependents.size)
-    @entries[target].dependents.push(Dependent { user: id, mention: u32(mention) })
-  }
-}
-
-// The rest of this file is for claims, and speaks of definitions by their names.
-
-pub spec fn Definitions.body_of(self, name: Str) -> Body? { @entries.get(try @ids.get(name))?.body }
-
-// The identity that's remembered for a name, if it's up to date.
-pub spec fn Definitions.known(self, name: Str) -> Identity? {
-  entry = try @entries.get(try @ids.get(name))
-  if entry.state is :current(identity) { identity } else { none }
-}
-
-spec fn Definitions.uses_of(self, name: Str) -> [Use] {
-  id = @ids.get(name) else return []
-  @entries.get(id)?.uses else []
-}
-
-spec fn Definitions.name_of(self, use: Use) -> Text? { @entries.get(use.target)?.name }
-
-// Whether these are the names that a definition mentions, in order.
-pub spec fn Definitions.mentions_are(self, name: Str, mentions: [Str]) -> Bool {
-  uses = @uses_of(name)
-  uses.size == mentions.size
-    and every at in 0..uses.size { @name_of(uses[at]) is some(found) and found == mentions[at] }
-}
-
-pub spec fn Definitions.has_definition(self, name: Str, flat: Flattened) -> Bool {
-  @body_of(name) is some(body) and body == flat.body and @mentions_are(name, flat.mentions)
-}
-
-pub spec fn Definitions.is_defined_as_in(self, other: Definitions, name: Str) -> Bool {
-  ours = @uses_of(name)
-  theirs = other.uses_of(name)
-  identical(@body_of(name), other.body_of(name))
-    and ours.size == theirs.size
-    and every at in 0..ours.size { @name_of(ours[at]) == other.name_of(theirs[at]) }
-}
-
-// Each name is defined as in `other`, or else as it was before.
-pub spec fn Definitions.has_taken_in(self, other: Definitions, before: Definitions) -> Bool {
-  @has_all_of(other) and every name: Text {
-    if other.body_of(name) is none { @is_defined_as_in(before, name) }
-  }
-}
-
-pub spec fn Definitions.has_all_of(self, other: Definitions) -> Bool {
-  every name: Text {
-    if other.body_of(name) is not none { @is_defined_as_in(other, name) }
-  }
-}
-
-// Each name that `other` defines is defined the same here, or has the identity that's kept here.
-pub spec fn Definitions.bears_out(self, other: Definitions) -> Bool {
-  every name: Text {
-    if other.body_of(name) is not none {
-      @is_defined_as_in(other, name) or other.is_hashed_as_in(self, name)
-    }
-  }
-}
-
-pub spec fn Definitions.is_hashed_as_in(self, other: Definitions, name: Str) -> Bool {
-  other.known(name) is not none and identical(@known(name), other.known(name))
-}
-
-pub spec fn Definitions.is_gap_for(self, other: Definitions, name: Str) -> Bool {
-  @body_of(name) is none and other.body_of(name) is not none
-}
-
-pub spec fn Definitions.has_no_gap_for(self, other: Definitions) -> Bool {
-  every name: Text { not @is_gap_for(other, name) }
-}
-
-// Each gap is now defined as in `other`, and every other name as it was before.
-pub spec fn Definitions.has_filled_gaps(self, other: Definitions, before: Definitions) -> Bool {
-  every name: Text {
-    if before.is_gap_for(other, name) {
-      @is_defined_as_in(other, name)
-    } else {
-      @is_defined_as_in(before, name)
-    }
-  }
-}
-
-pub spec fn Definitions.is_conflict(self, other: Definitions, name: Str) -> Bool {
-  @body_of(name) is not none
-    and other.body_of(name) is not none
-    and not @is_defined_as_in(other, name)
-}
-
-// The names rise strictly, so none is there twice.
-pub spec fn are_in_order(names: [Text]) -> Bool {
-  every second in 0..names.size {
-    every first in 0..second { names[first] < names[second] }
-  }
-}
-
-// After several edits, a type has its old identity if all that it reached is defined as it was, and
-// otherwise has none.
-pub spec fn Definitions.keeps_hash_if_unchanged(self, before: Definitions, name: Str) -> Bool {
-  identical(@known(name), if @is_unchanged_from(before, name) { before.known(name) } else { none })
-}
-
-spec fn Definitions.is_unchanged_from(self, before: Definitions, root: Str) -> Bool {
-  every name: Text {
-    if before.reaches(root, name) { @is_defined_as_in(before, name) }
-  }
-}
-
-// Whether one name is the other, or leads to it by any number of mentions.
-pub spec fn Definitions.reaches(self, from: Str, to: Str) -> Bool {
-  from == to
-    or (@ids.get(from) is some(start)
-      and @ids.get(to) is some(end)
-      and depends_on(@entries, start, end))
-}
-
-// What an edit to one name does: no other definition changes, a type that can't reach it keeps its
-// identity, and no type that does reach it is still taken to be up to date.
-pub spec fn Definitions.is_after_edit(self, before: Definitions, edited: Str) -> Bool {
-  every name: Text {
-    (name == edited or @is_defined_as_in(before, name))
-      and (before.reaches(name, edited) or identical(@known(name), before.known(name)))
-      and (@known(name) is none
-        or (identical(@known(name), before.known(name)) and not @reaches(name, edited)))
-  }
 }
