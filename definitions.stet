@@ -147,7 +147,7 @@ pub fn Definitions.define_missing(edit self, other: Definitions) {
     flat = other.flattened(u32(id)) else continue
 
     // Nothing that has been hashed reaches an undefined name.
-    proof edit_is_complete(self, entry.name)
+    proof nothing_hashed_reaches(self, entry.name)
     @define(entry.name, flat)
   }
 }
@@ -162,7 +162,7 @@ pub fn Definitions.add_stand_in(edit self, name: Str, identity: Identity) {
       or (@is_defined_as_in(old self, other) and identical(@known(other), (old self).known(other)))
   }
 
-  proof edit_is_complete(self, name)
+  proof nothing_hashed_reaches(self, name)
   @define(name, Flattened { body: Body.empty(), mentions: [] })
 
   // It mentions nothing, so there are no dependents to list.

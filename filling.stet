@@ -72,7 +72,7 @@ fn preview(ours: Definitions, contents: Contents) -> Definitions {
 
     flat = definition_in(ours, name) else definition_in(contents.definitions, name) else continue
     waiting.extend(flat.mentions)
-    proof definitions.edit_is_complete(all, name)
+    proof definitions.nothing_hashed_reaches(all, name)
     all.define(name, flat)
   }
 

@@ -310,6 +310,6 @@ pub proof fn hashed_reaches_only_defined(schema: Schema, missing: Str) {
   }
 
   if schema.definitions.body_of(missing) is none {
-    definitions.edit_is_complete(schema.definitions, missing)
+    definitions.nothing_hashed_reaches(schema.definitions, missing)
   }
 }

@@ -207,10 +207,10 @@ proof fn current_leads_to_current(entries: [Entry], from: Int, to: Int, steps: I
   }
 }
 
-pub proof fn edit_is_complete(all: Definitions, edited: Str) {
-  require is_closed(all.entries), all.known(edited) is none
+pub proof fn nothing_hashed_reaches(all: Definitions, unhashed: Str) {
+  require is_closed(all.entries), all.known(unhashed) is none
   claim every name: Text {
-    if all.known(name) is not none { not all.reaches(name, edited) }
+    if all.known(name) is not none { not all.reaches(name, unhashed) }
   }
 
   prove every from in 0..all.entries.size {
@@ -390,7 +390,7 @@ proof fn edit_keeps_the_rest(
 
   used_is_listed(now)
   used_is_listed(before)
-  edit_is_complete(now, name)
+  nothing_hashed_reaches(now, name)
   prove every id in 0..before.entries.size {
     if now.is_listed(id) and before.is_listed(id) {
       now.entries[id].name == before.entries[id].name
