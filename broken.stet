@@ -4,27 +4,26 @@
 // depend on earlier calls. It keeps its marks in sets, so what it doesn't reach costs nothing.
 part proofs/broken
 
-import graph
-import ./definitions { Definitions, Entry, Id }
+import ./definitions { Definitions, Id }
+import ./listing
 import ./paths
 import ./types { Unresolved }
 
 pub fn of_type(all: Definitions, name: Str) -> List<Unresolved> {
   proved require all.is_sound()
   claim every problem: Unresolved { result.has(problem) == is_problem_of(all, name, problem) }
-  claim is_in_order(result)
+  claim listing.are_in_order(names_in(result))
 
   id = all.ids.get(name) else return [:undefined(name)]
   reached_from(all, [id])
 }
 
-// This goes through the names and not the entries, since any number of those may be vacant.
 pub fn of_schema(all: Definitions) -> List<Unresolved> {
   proved require all.is_sound()
   claim every problem: Unresolved { result.has(problem) == is_problem_of_any(all, problem) }
-  claim is_in_order(result)
+  claim listing.are_in_order(names_in(result))
 
-  defined = all.ids.values().filter(id => all.entries[id].body is not none)
+  defined = listing.defined(all)
   prove every problem: Unresolved {
     is_problem_from(all, defined, problem) == is_problem_of_any(all, problem)
   } by {
@@ -37,39 +36,15 @@ pub fn of_schema(all: Definitions) -> List<Unresolved> {
 fn reached_from(all: Definitions, starts: [Id]) -> List<Unresolved> {
   proved require all.is_sound() and every start in starts { all.is_listed(start) }
   claim every problem: Unresolved { result.has(problem) == is_problem_from(all, starts, problem) }
-  claim is_in_order(result)
+  claim listing.are_in_order(names_in(result))
 
-  reached = search(all.entries, starts)
-  proof definitions.used_is_listed(all)
-  prove every id in reached { all.is_listed(id) }
+  reached = listing.reached(all, starts)
   looped = alias_loops(all, reached)
-  var culprits = reached.filter(id => all.entries[id].body is none or looped.has(id))
-  culprits.sort_with((a, b) => all.entries[a].name < all.entries[b].name)
+  unsorted = reached.filter(id => all.entries[id].body is none or looped.has(id))
+  culprits = listing.sorted_by_name(all, unsorted)
   problems = culprits.map(id => all.problem(id))
   proof culprits_give_problems(all, starts, culprits, problems)
   problems
-}
-
-// Returns the starts and all that they depend on, each once.
-pub fn search(entries: [Entry], starts: [Id]) -> List<Id> {
-  claim every id: Id { result.has(id) == is_reached(entries, starts, id) }
-  claim every id in result {
-    starts.has(id) or any user in result { mentions(entries, user, id) }
-  }
-
-  claim every second in 0..result.size {
-    every first in 0..second { result[first] != result[second] }
-  }
-
-  reached = graph.reachable(starts, id => targets(entries, id)).into_list()
-  proof search_is_exact(entries, starts, reached)
-  reached
-}
-
-fn targets(entries: [Entry], user: Id) -> List<Id> {
-  claim every id: Id { result.has(id) == mentions(entries, user, id) }
-
-  entries[user].uses.map(use => use.target)
 }
 
 // Returns every name on the alias loops that these lead to through nothing but aliases.
@@ -139,12 +114,7 @@ pub spec fn is_problem_of_any(all: Definitions, problem: Unresolved) -> Bool {
   }
 }
 
-// The names rise strictly, so none is there twice.
-pub spec fn is_in_order(problems: [Unresolved]) -> Bool {
-  every second in 0..problems.size {
-    every first in 0..second { name_in(problems[first]) < name_in(problems[second]) }
-  }
-}
+pub spec fn names_in(problems: [Unresolved]) -> [Text] { problems.map(problem => name_in(problem)) }
 
 spec fn name_in(problem: Unresolved) -> Str {
   match problem {
@@ -157,10 +127,6 @@ spec fn is_true(all: Definitions, problem: Unresolved) -> Bool {
     :undefined(name) => all.body_of(name) is none
     :alias_loop(name) => all.ids.get(name) is some(id) and is_on_loop(all, id)
   }
-}
-
-spec fn is_reached(entries: [Entry], starts: [Id], id: Id) -> Bool {
-  any start in starts { definitions.depends_on(entries, start, id) }
 }
 
 // Whether a name leads back to itself through one or more aliases.

@@ -3,6 +3,7 @@ part states, terms, proofs/definitions
 
 import ./body { Body, Flattened }
 import ./identity { Identity }
+import ./listing
 import ./types { Unresolved }
 
 // A position in `Definitions.entries`.
@@ -175,7 +176,7 @@ pub fn Definitions.add_stand_in(edit self, name: Str, identity: Identity) {
 pub fn Definitions.conflicts_with(self, other: Definitions) -> List<Text> {
   proved require @is_sound() and other.is_sound()
   claim every name: Text { result.has(name) == @is_conflict(other, name) }
-  claim are_in_order(result)
+  claim listing.are_in_order(result)
 
   var names = List<Text>()
   for id, entry in other.entries {

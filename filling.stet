@@ -1,8 +1,8 @@
 // Judges whether a text's checks would still hold once it had filled a schema's gaps, where the
 // schema's own definitions stay. The schema is only read, so a refusal has nothing to undo.
 import ./body { Flattened }
-import ./broken
 import ./definitions { Definitions }
+import ./listing
 import ./reading { Check, Contents }
 import ./refresh { Refresher }
 import ./refusal { Refusal }
@@ -48,7 +48,7 @@ fn conflicts_reached(ours: Definitions, theirs: Definitions, checked: Str) -> Li
   proved require ours.is_sound() and theirs.is_sound()
   claim are_conflicts_reached(result, ours, theirs, checked)
 
-  reached = Set.of(broken.search(theirs.entries, [theirs.ids[checked]]))
+  reached = Set.of(listing.reached(theirs, [theirs.ids[checked]]))
   ours.conflicts_with(theirs).filter(name => reached.has(theirs.ids[name]))
 }
 
@@ -120,7 +120,7 @@ spec fn are_conflicts_reached(
   theirs: Definitions,
   checked: Str,
 ) -> Bool {
-  definitions.are_in_order(listed) and every name: Text {
+  listing.are_in_order(listed) and every name: Text {
     listed.has(name) == (ours.is_conflict(theirs, name) and theirs.reaches(checked, name))
   }
 }

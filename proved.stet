@@ -1,6 +1,6 @@
 // Rules that take several calls to state. Nothing calls these, and their claims are proved for
 // every schema that the package's calls can make.
-import ./definitions
+import ./listing
 import ./typeprint { Schema, Type }
 
 // Rule 3: defining or removing one type doesn't change the fingerprint of a type that can't reach
@@ -64,6 +64,6 @@ pub fn second_filling_is_idle(start: Schema, text: Str) -> ProofOnly<Bool> {
   first = schema.fill_gaps(text) catch _ { return proof_only(true) }
   once = copy schema
   second = schema.fill_gaps(text) catch _ { return proof_only(identical(schema, once)) }
-  proof definitions.same_names_in_order(first.conflicts, second.conflicts)
+  proof listing.same_names_in_order(first.conflicts, second.conflicts)
   proof_only(identical(schema, once) and second == first)
 }

@@ -86,13 +86,6 @@ pub spec fn Definitions.is_conflict(self, other: Definitions, name: Str) -> Bool
     and not @is_defined_as_in(other, name)
 }
 
-// The names rise strictly, so none is there twice.
-pub spec fn are_in_order(names: [Text]) -> Bool {
-  every second in 0..names.size {
-    every first in 0..second { names[first] < names[second] }
-  }
-}
-
 // After several edits, a type has its old identity if all that it reached is defined as it was, and
 // otherwise has none.
 pub spec fn Definitions.keeps_hash_if_unchanged(self, before: Definitions, name: Str) -> Bool {

@@ -12,6 +12,7 @@ import ./definitions { Definitions }
 import ./difference
 import ./filling
 import ./fingerprint
+import ./listing
 import ./parsing
 import ./paths
 import ./reading
@@ -131,7 +132,7 @@ pub fn Schema.broken_names(self, name: Str) -> List<Unresolved> {
     result.has(problem) == broken.is_problem_of(@definitions, name, problem)
   }
 
-  claim broken.is_in_order(result)
+  claim listing.are_in_order(broken.names_in(result))
 
   broken.of_type(@definitions, name)
 }
@@ -142,7 +143,7 @@ pub fn Schema.all_broken_names(self) -> List<Unresolved> {
     result.has(problem) == broken.is_problem_of_any(@definitions, problem)
   }
 
-  claim broken.is_in_order(result)
+  claim listing.are_in_order(broken.names_in(result))
 
   broken.of_schema(@definitions)
 }
@@ -220,7 +221,7 @@ pub fn Schema.fill_gaps(edit self, text: Str) -> Filled fails Refusal {
     contents = reading.accept(text)
     @definitions.has_filled_gaps(contents.definitions, old @definitions)
       and result.checked == contents.checks.map(check => check.name)
-      and definitions.are_in_order(result.conflicts)
+      and listing.are_in_order(result.conflicts)
       and (every name: Text {
         result.conflicts.has(name) == (old @definitions).is_conflict(contents.definitions, name)
       })

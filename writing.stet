@@ -2,9 +2,9 @@
 //
 // It reads only their names and bodies, and not their ids' order or what has been hashed, so the
 // text can't depend on earlier calls.
-import ./broken
 import ./definitions { Definitions, Id }
 import ./fingerprint { Fingerprint }
+import ./listing
 import ./spelling
 
 // Writes a check, and then all that the type reaches, which has to be defined.
@@ -24,31 +24,17 @@ pub fn of_schema(all: Definitions) -> Text {
 fn reached_in_order(all: Definitions, start: Id) -> List<Id> {
   proved require all.is_sound() and all.is_listed(start)
   claim every name, id in all.ids { result.has(id) == all.reaches(all.entries[start].name, name) }
-  claim are_in_order(all, result)
+  claim listing.are_sorted_by_name(all, result)
 
-  var ids = broken.search(all.entries, [start])
-  proof definitions.used_is_listed(all)
-  prove every id in ids { all.is_listed(id) }
-  ids.sort_with((a, b) => all.entries[a].name < all.entries[b].name)
-  ids
+  listing.sorted_by_name(all, listing.reached(all, [start]))
 }
 
-// This goes through the names and not the entries, since any number of those may be vacant.
 fn defined_in_order(all: Definitions) -> List<Id> {
   proved require all.is_sound()
   claim every name, id in all.ids { result.has(id) == (all.body_of(name) is not none) }
-  claim are_in_order(all, result)
+  claim listing.are_sorted_by_name(all, result)
 
-  var ids = all.ids.values().filter(id => all.entries[id].body is not none)
-  ids.sort_with((a, b) => all.entries[a].name < all.entries[b].name)
-  ids
-}
-
-// Each has a name, and the names rise strictly, so none is there twice.
-spec fn are_in_order(all: Definitions, ids: [Id]) -> Bool {
-  (every id in ids { all.is_listed(id) }) and every second in 0..ids.size {
-    every first in 0..second { all.entries[ids[first]].name < all.entries[ids[second]].name }
-  }
+  listing.sorted_by_name(all, listing.defined(all))
 }
 
 fn lines(all: Definitions, ids: [Id]) -> Text {

@@ -1,9 +1,10 @@
-// Why the search finds just what's reached, and the walks along aliases just what's on a loop.
+// Why a list has just the problems that are reached, and the walks along aliases find just what's
+// on a loop.
 part of broken
 
 spec fn is_problem_from(all: Definitions, starts: [Id], problem: Unresolved) -> Bool {
   all.ids.get(name_in(problem)) is some(id)
-    and is_reached(all.entries, starts, id)
+    and listing.is_reached(all.entries, starts, id)
     and is_true(all, problem)
 }
 
@@ -24,7 +25,7 @@ proof fn culprits_give_problems(
   require every id in culprits { all.is_listed(id) }
   require every _, id in all.ids {
     culprits.has(id)
-      == (is_reached(all.entries, starts, id)
+      == (listing.is_reached(all.entries, starts, id)
         and (all.entries[id].body is none or is_on_loop(all, id)))
   }
 
@@ -36,53 +37,6 @@ proof fn culprits_give_problems(
 
   claim every problem: Unresolved {
     problems.has(problem) == is_problem_from(all, starts, problem)
-  }
-}
-
-// Each is a start, or is mentioned by an earlier one.
-spec fn is_in_search_order(entries: [Entry], starts: [Id], found: [Id]) -> Bool {
-  every at, id in found {
-    starts.has(id) or any earlier in 0..at { mentions(entries, found[earlier], id) }
-  }
-}
-
-spec fn mentions(entries: [Entry], user: Id, id: Id) -> Bool {
-  user < entries.size and any use in entries[user].uses { use.target == id }
-}
-
-proof fn found_is_reached(entries: [Entry], starts: [Id], found: [Id], at: Int) {
-  require is_in_search_order(entries, starts, found), 0 <= at < found.size
-  decreases at
-  claim is_reached(entries, starts, found[at])
-
-  if starts.has(found[at]) {
-    // The induction ends at a start, which reaches itself.
-    definitions.depends_on_itself(entries, found[at])
-  } else if found[..at].find_where(user => mentions(entries, user, found[at])) is some(earlier) {
-    found_is_reached(entries, starts, found, earlier)
-    if starts.first_where(id => definitions.depends_on(entries, id, found[earlier]))
-        is some(start) {
-      definitions.depends_on_next(entries, start, found[earlier], found[at])
-    }
-  }
-}
-
-proof fn search_is_exact(entries: [Entry], starts: [Id], found: [Id]) {
-  require is_in_search_order(entries, starts, found)
-  require definitions.have_their_targets(entries, found)
-  require every start in starts { found.has(start) }
-  claim every id: Id { found.has(id) == is_reached(entries, starts, id) }
-
-  prove every at in 0..found.size { is_reached(entries, starts, found[at]) } by {
-    found_is_reached(entries, starts, found, at)
-  }
-
-  prove every start in starts {
-    every id: Id {
-      if definitions.depends_on(entries, start, id) { found.has(id) }
-    }
-  } by {
-    definitions.depends_within(entries, found, start, id)
   }
 }
 

@@ -499,11 +499,3 @@ proof fn one_more_edit(
   agreeing_reach(first, before, root, edited)
   agreeing_reach(before, now, root, edited)
 }
-
-pub proof fn same_names_in_order(a: [Text], b: [Text]) {
-  require are_in_order(a), are_in_order(b), every name: Text { a.has(name) == b.has(name) }
-  claim a == b
-
-  // There's only one way to sort names that don't repeat.
-  same_members_sorted(a, b, (first, second) => first < second)
-}
