@@ -29,7 +29,7 @@ pub fn judge_checks(ours: Definitions, contents: Contents) -> ProofOnly<Definiti
     invariant every earlier in contents.checks[..at] { reading.is_met(all, earlier) }
 
     Check { line, name, stated } = check
-    is_met = (reading.fingerprint_in(edit all, edit refresher, name) == stated) catch _ { false }
+    is_met = (refresher.fingerprint(edit all, all.id(name)) == stated) catch _ { false }
     if is_met { continue }
 
     conflicts = conflicts_reached(ours, contents.definitions, name)

@@ -6,7 +6,6 @@ import ./fingerprint { Fingerprint }
 import ./parsing { Parser, Statement }
 import ./refresh { Refresher }
 import ./refusal { Fault, Refusal }
-import ./types { Unresolved }
 
 pub type Contents { pub readonly definitions: Definitions, pub readonly checks: List<Check> }
   claim @definitions.is_sound()
@@ -25,7 +24,7 @@ pub fn accept(text: Str) -> Contents fails Refusal {
     invariant every earlier in checks[..at] { is_met(all, earlier) }
 
     Check { line, name, stated } = check
-    found = fingerprint_in(edit all, edit refresher, name) catch problem {
+    found = refresher.fingerprint(edit all, all.id(name)) catch problem {
       fail Refusal { line, fault: :no_fingerprint(name, problem) }
     }
 
@@ -59,23 +58,6 @@ fn Contents.add(edit self, statement: Statement, line: Int) fails Fault {
       @definitions.define(name, flat)
     }
   }
-}
-
-pub fn fingerprint_in(edit all: Definitions, edit refresher: Refresher, name: Str) -> Fingerprint
-    fails Unresolved {
-  proved require all.is_sound() and refresher.is_idle()
-  claim all.is_sound() and refresher.is_idle() and all.has_same_names(old all)
-  claim if succeeds {
-    all.known(name) is some(known) and fingerprint.is_of(result, known)
-  }
-
-  claim every other: Text {
-    if (old all).known(other) is not none { identical(all.known(other), (old all).known(other)) }
-  }
-
-  id = all.id(name)
-  refresher.refresh(edit all, id)
-  fingerprint.of(all.identity(id) else panic("a refresh leaves its definition current"))
 }
 
 // Whether the checked type has been hashed in these definitions, and got the stated fingerprint.

@@ -8,6 +8,7 @@ part proofs/refresh
 
 import ./body { Body }
 import ./definitions { Definitions, Entry, Id, State }
+import ./fingerprint { Fingerprint }
 import ./group { Group }
 import ./types { Unresolved }
 
@@ -30,13 +31,19 @@ pub fn Refresher.new() -> Refresher {
   Refresher {}
 }
 
-// If it fails, the groups that it had finished stay current, and the open ones are broken, since
-// each of those reaches the place where it stopped.
-pub fn Refresher.refresh(edit self, edit all: Definitions, start: Id) fails Unresolved {
+// Brings a definition up to date, and returns its fingerprint. If it fails, the groups that it had
+// finished stay current, and the open ones are broken, since each of those reaches the place where
+// it stopped.
+pub fn Refresher.fingerprint(edit self, edit all: Definitions, start: Id) -> Fingerprint
+    fails Unresolved {
   proved require @is_idle() and all.is_sound()
   claim @is_idle() and all.is_sound() and all.has_same_names(old all)
   claim @only_hashes_stale(old self, all.entries, old all.entries)
   claim succeeds == definitions.is_current(all.entries, start)
+  claim if succeeds {
+    all.entries[start].state is :current(known) and fingerprint.is_of(result, known)
+  }
+
   claim if definitions.is_current(old all.entries, start) {
     identical(all, old all) and identical(self, old self)
   }
@@ -57,6 +64,7 @@ pub fn Refresher.refresh(edit self, edit all: Definitions, start: Id) fails Unre
   }
 
   proof definitions.same_graph_is_tidy(all, old all)
+  fingerprint.of(all.identity(start) else panic("a search leaves its definition current"))
 }
 
 fn Refresher.search(edit self, edit all: Definitions, start: Id) fails Broken {

@@ -90,7 +90,7 @@ pub fn Schema.fingerprint(edit self, name: Str) -> Fingerprint fails Unresolved 
   claim if succeeds { @remembers(name, result) } else { @definitions.known(name) is none }
   claim if (old @definitions).known(name) is not none { identical(self, old self) }
 
-  @fingerprint_of(@definitions.id(name))
+  @refresher.fingerprint(edit @definitions, @definitions.id(name))
 }
 
 // Returns the fingerprint of every definition, or fails if any of them has none.
@@ -116,7 +116,7 @@ pub fn Schema.fingerprints(edit self) -> Map<Text, Fingerprint> fails Unresolved
     }
 
     if @definitions.entries[id].body is none { continue }
-    found = @fingerprint_of(u32(id))
+    found = @refresher.fingerprint(edit @definitions, u32(id))
     all[@definitions.entries[id].name] = found
   }
 
@@ -266,19 +266,6 @@ pub fn Schema.fill_gaps(edit self, text: Str) -> Filled fails Refusal {
   if not conflicts.is_empty() { _ = filling.judge_checks(@definitions, contents) }
   @definitions.define_missing(contents.definitions)
   Filled { checked: contents.checks.map(check => check.name), conflicts }
-}
-
-fn Schema.fingerprint_of(edit self, id: definitions.Id) -> Fingerprint fails Unresolved {
-  claim @only_hashes_stale(old self)
-  claim succeeds == definitions.is_current(@definitions.entries, id)
-  claim if succeeds {
-    @definitions.entries[id].state is :current(known) and fingerprint.is_of(result, known)
-  }
-
-  claim if definitions.is_current(old @definitions.entries, id) { identical(self, old self) }
-
-  @refresher.refresh(edit @definitions, id)
-  fingerprint.of(@definitions.identity(id) else panic("a refresh leaves its definition current"))
 }
 
 // Whether one type is the other, or leads to it through any number of definitions.
