@@ -3,7 +3,6 @@ part states, terms, proofs/definitions
 
 import ./body { Body, Flattened }
 import ./identity { Identity }
-import ./listing
 import ./types { Unresolved }
 
 // A position in `Definitions.entries`.
@@ -103,56 +102,6 @@ pub fn Definitions.define(edit self, name: Str, take flat: Flattened) {
   proof edit_keeps_the_rest(self, counted, old self, name, id)
 }
 
-// Defines each name that `other` does, as it's defined there.
-pub fn Definitions.define_all(edit self, other: Definitions) {
-  proved require @is_sound() and other.is_sound()
-  claim @is_sound() and @has_taken_in(other, old self)
-  claim if (old self).has_all_of(other) { identical(self, old self) }
-  claim every name: Text { @keeps_hash_if_unchanged(old self, name) }
-
-  for id, entry in other.entries {
-    invariant @is_sound() and every name: Text {
-      is_done = other.body_of(name) is not none and other.ids.get(name) is some(at) and at < id
-      if is_done { @is_defined_as_in(other, name) } else { @is_defined_as_in(old self, name) }
-    }
-
-    invariant if (old self).has_all_of(other) { identical(self, old self) }
-    invariant every name: Text { @keeps_hash_if_unchanged(old self, name) }
-
-    flat = other.flattened(u32(id)) else continue
-    spec before = self
-    @define(entry.name, flat)
-    prove every name: Text { @keeps_hash_if_unchanged(old self, name) } by {
-      one_more_edit(self, before, old self, entry.name, name)
-    }
-  }
-}
-
-// Defines each name that `other` does and this doesn't, as it's defined there.
-pub fn Definitions.define_missing(edit self, other: Definitions) {
-  proved require @is_sound() and other.is_sound()
-  claim @is_sound() and @has_filled_gaps(other, old self)
-  claim if (old self).has_no_gap_for(other) { identical(self, old self) }
-  claim every name: Text { identical(@known(name), (old self).known(name)) }
-
-  for id, entry in other.entries {
-    invariant @is_sound() and every name: Text {
-      is_done = (old self).is_gap_for(other, name) and other.ids.get(name) is some(at) and at < id
-      if is_done { @is_defined_as_in(other, name) } else { @is_defined_as_in(old self, name) }
-    }
-
-    invariant if (old self).has_no_gap_for(other) { identical(self, old self) }
-    invariant every name: Text { identical(@known(name), (old self).known(name)) }
-
-    if @defines(entry.name) { continue }
-    flat = other.flattened(u32(id)) else continue
-
-    // Nothing that has been hashed reaches an undefined name.
-    proof nothing_hashed_reaches(self, entry.name)
-    @define(entry.name, flat)
-  }
-}
-
 // Adds a stand-in for a type that was hashed elsewhere. It has that type's identity and none of its
 // parts, so these definitions are then only good for hashing, which stops at it.
 pub fn Definitions.add_stand_in(edit self, name: Str, identity: Identity) {
@@ -170,31 +119,6 @@ pub fn Definitions.add_stand_in(edit self, name: Str, identity: Identity) {
   spec defined = self
   @entries[@ids[name]].state = :current(identity)
   proof same_graph_is_tidy(self, defined)
-}
-
-// Lists the names that both define, and that `define_all` would edit, in the order of their bytes.
-pub fn Definitions.conflicts_with(self, other: Definitions) -> List<Text> {
-  proved require @is_sound() and other.is_sound()
-  claim every name: Text { result.has(name) == @is_conflict(other, name) }
-  claim listing.are_in_order(result)
-
-  var names = List<Text>()
-  for id, entry in other.entries {
-    invariant every name: Text {
-      names.has(name) == (@is_conflict(other, name) and other.ids.get(name) is some(at) and at < id)
-    }
-
-    invariant every second in 0..names.size {
-      every first in 0..second { names[first] != names[second] }
-    }
-
-    if not @defines(entry.name) { continue }
-    flat = other.flattened(u32(id)) else continue
-    if not @is_defined_as(@ids[entry.name], flat) { names.push(entry.name) }
-  }
-
-  names.sort()
-  names
 }
 
 // Returns false if the name wasn't defined.
@@ -219,7 +143,7 @@ pub fn Definitions.remove(edit self, name: Str) -> Bool {
   true
 }
 
-fn Definitions.is_defined_as(self, id: Id, flat: Flattened) -> Bool {
+pub fn Definitions.is_defined_as(self, id: Id, flat: Flattened) -> Bool {
   proved require @is_sound() and id < @entries.size and @is_listed(id)
   claim result == @has_definition(@entries[id].name, flat)
 

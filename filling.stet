@@ -3,6 +3,7 @@
 import ./body { Flattened }
 import ./definitions { Definitions }
 import ./listing
+import ./merging
 import ./reading { Check, Contents }
 import ./refresh { Refresher }
 import ./refusal { Refusal }
@@ -49,7 +50,7 @@ fn conflicts_reached(ours: Definitions, theirs: Definitions, checked: Str) -> Li
   claim are_conflicts_reached(result, ours, theirs, checked)
 
   reached = Set.of(listing.reached(theirs, [theirs.ids[checked]]))
-  ours.conflicts_with(theirs).filter(name => reached.has(theirs.ids[name]))
+  merging.conflicts(ours, theirs).filter(name => reached.has(theirs.ids[name]))
 }
 
 // Returns what the checked types would reach once the gaps were filled, as far as the types that we
@@ -121,6 +122,6 @@ spec fn are_conflicts_reached(
   checked: Str,
 ) -> Bool {
   listing.are_in_order(listed) and every name: Text {
-    listed.has(name) == (ours.is_conflict(theirs, name) and theirs.reaches(checked, name))
+    listed.has(name) == (merging.is_conflict(ours, theirs, name) and theirs.reaches(checked, name))
   }
 }

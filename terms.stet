@@ -35,19 +35,6 @@ pub spec fn Definitions.is_defined_as_in(self, other: Definitions, name: Str) ->
     and every at in 0..ours.size { @name_of(ours[at]) == other.name_of(theirs[at]) }
 }
 
-// Each name is defined as in `other`, or else as it was before.
-pub spec fn Definitions.has_taken_in(self, other: Definitions, before: Definitions) -> Bool {
-  @has_all_of(other) and every name: Text {
-    if other.body_of(name) is none { @is_defined_as_in(before, name) }
-  }
-}
-
-pub spec fn Definitions.has_all_of(self, other: Definitions) -> Bool {
-  every name: Text {
-    if other.body_of(name) is not none { @is_defined_as_in(other, name) }
-  }
-}
-
 // Each name that `other` defines is defined the same here, or has the identity that's kept here.
 pub spec fn Definitions.bears_out(self, other: Definitions) -> Bool {
   every name: Text {
@@ -61,29 +48,8 @@ pub spec fn Definitions.is_hashed_as_in(self, other: Definitions, name: Str) -> 
   other.known(name) is not none and identical(@known(name), other.known(name))
 }
 
-pub spec fn Definitions.is_gap_for(self, other: Definitions, name: Str) -> Bool {
-  @body_of(name) is none and other.body_of(name) is not none
-}
-
-pub spec fn Definitions.has_no_gap_for(self, other: Definitions) -> Bool {
-  every name: Text { not @is_gap_for(other, name) }
-}
-
-// Each gap is now defined as in `other`, and every other name as it was before.
-pub spec fn Definitions.has_filled_gaps(self, other: Definitions, before: Definitions) -> Bool {
-  every name: Text {
-    if before.is_gap_for(other, name) {
-      @is_defined_as_in(other, name)
-    } else {
-      @is_defined_as_in(before, name)
-    }
-  }
-}
-
-pub spec fn Definitions.is_conflict(self, other: Definitions, name: Str) -> Bool {
-  @body_of(name) is not none
-    and other.body_of(name) is not none
-    and not @is_defined_as_in(other, name)
+pub spec fn Definitions.has_same_hashes(self, before: Definitions) -> Bool {
+  every name: Text { identical(@known(name), before.known(name)) }
 }
 
 // After several edits, a type has its old identity if all that it reached is defined as it was, and

@@ -13,6 +13,7 @@ import ./difference
 import ./filling
 import ./fingerprint
 import ./listing
+import ./merging
 import ./parsing
 import ./paths
 import ./reading
@@ -196,9 +197,11 @@ pub fn Schema.read_text(edit self, text: Str) -> List<Text> fails Refusal {
   claim @hashed_count() == (old self).hashed_count()
   claim if succeeds {
     contents = reading.accept(text)
-    @definitions.has_taken_in(contents.definitions, old @definitions)
+    merging.has_taken_in(@definitions, old @definitions, contents.definitions, :all)
       and result == contents.checks.map(check => check.name)
-      and if (old @definitions).has_all_of(contents.definitions) { identical(self, old self) }
+      and if merging.has_nothing_new(old @definitions, contents.definitions, :all) {
+        identical(self, old self)
+      }
   }
 
   claim if succeeds {
@@ -206,7 +209,7 @@ pub fn Schema.read_text(edit self, text: Str) -> List<Text> fails Refusal {
   }
 
   contents = reading.accept(text)
-  @definitions.define_all(contents.definitions)
+  merging.take_in(edit @definitions, contents.definitions, :all)
   contents.checks.map(check => check.name)
 }
 
@@ -219,13 +222,12 @@ pub fn Schema.fill_gaps(edit self, text: Str) -> Filled fails Refusal {
   claim if parsing.has_stray_return(text) { fails }
   claim if succeeds {
     contents = reading.accept(text)
-    @definitions.has_filled_gaps(contents.definitions, old @definitions)
+    merging.has_taken_in(@definitions, old @definitions, contents.definitions, :just_gaps)
       and result.checked == contents.checks.map(check => check.name)
-      and listing.are_in_order(result.conflicts)
-      and (every name: Text {
-        result.conflicts.has(name) == (old @definitions).is_conflict(contents.definitions, name)
-      })
-      and if (old @definitions).has_no_gap_for(contents.definitions) { identical(self, old self) }
+      and merging.are_conflicts(result.conflicts, old @definitions, contents.definitions)
+      and if merging.has_nothing_new(old @definitions, contents.definitions, :just_gaps) {
+        identical(self, old self)
+      }
   }
 
   // Each check was met among definitions and identities that are all in the schema now.
@@ -260,11 +262,11 @@ pub fn Schema.fill_gaps(edit self, text: Str) -> Filled fails Refusal {
   claim @hashed_count() == (old self).hashed_count()
 
   contents = reading.accept(text)
-  conflicts = @definitions.conflicts_with(contents.definitions)
+  conflicts = merging.conflicts(@definitions, contents.definitions)
 
   // With no conflict, all that a check reaches will be defined as in the text, which has met it.
   if not conflicts.is_empty() { _ = filling.judge_checks(@definitions, contents) }
-  @definitions.define_missing(contents.definitions)
+  merging.take_in(edit @definitions, contents.definitions, :just_gaps)
   Filled { checked: contents.checks.map(check => check.name), conflicts }
 }
 

@@ -482,7 +482,7 @@ proof fn agreeing_reach(a: Definitions, b: Definitions, root: Str, to: Str) {
 }
 
 // `edited` has just been defined, for the first time since `first`.
-proof fn one_more_edit(
+pub proof fn one_more_edit(
   now: Definitions,
   before: Definitions,
   first: Definitions,
