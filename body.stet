@@ -6,6 +6,7 @@ import ./types { DuplicateField, Field, Kind, Shape, Type }
 // The whole type is part 0. A part's children are side by side after it, in the order of their
 // names' bytes, which is where the order that fields were declared in is lost.
 pub type Body { pub readonly parts: List<Part>, names: Text }
+  claim not @parts.is_empty()
   claim every part in @parts { are_children_in_order(part.form, @parts, @names) }
 
 // A part's name is that of the field that holds it, and is empty for an item or for the whole type.
@@ -111,10 +112,6 @@ fn queue_fields(edit queue: List<Waiting>, fields: [Field]) -> Span {
 
   Span { start: u32(start), end: u32(queue.size) }
 }
-
-// This has no parts, so it describes no type, and is only for a definition that's never looked
-// into.
-pub fn Body.empty() -> Body { Body { parts: [], names: "" } }
 
 pub fn Body.name(self, part: Int) -> Str {
   claim result == @name_of(part)

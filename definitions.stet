@@ -102,25 +102,6 @@ pub fn Definitions.define(edit self, name: Str, take flat: Flattened) {
   proof edit_keeps_the_rest(self, counted, old self, name, id)
 }
 
-// Adds a stand-in for a type that was hashed elsewhere. It has that type's identity and none of its
-// parts, so these definitions are then only good for hashing, which stops at it.
-pub fn Definitions.add_stand_in(edit self, name: Str, identity: Identity) {
-  proved require @is_sound() and @body_of(name) is none
-  claim @is_sound() and identical(@known(name), some(identity))
-  claim every other: Text {
-    other == name
-      or (@is_defined_as_in(old self, other) and identical(@known(other), (old self).known(other)))
-  }
-
-  proof nothing_hashed_reaches(self, name)
-  @define(name, Flattened { body: Body.empty(), mentions: [] })
-
-  // It mentions nothing, so there are no dependents to list.
-  spec defined = self
-  @entries[@ids[name]].state = :current(identity)
-  proof same_graph_is_tidy(self, defined)
-}
-
 // Returns false if the name wasn't defined.
 pub fn Definitions.remove(edit self, name: Str) -> Bool {
   proved require @is_sound()

@@ -2,6 +2,8 @@
 // schema's own definitions stay. The schema is only read, so a refusal has nothing to undo.
 import ./body { Flattened }
 import ./definitions { Definitions }
+import ./fingerprint
+import ./identity { Identity }
 import ./listing
 import ./merging
 import ./reading { Check, Contents }
@@ -18,8 +20,9 @@ pub data Filled {
 pub fn judge_checks(ours: Definitions, contents: Contents) -> ProofOnly<Definitions> fails Refusal {
   proved require ours.is_sound()
   claim if succeeds {
-    is_preview(result, ours, contents.definitions)
-      and every check in contents.checks { reading.is_met(result, check) }
+    is_preview(result, ours, contents.definitions) and every check in contents.checks {
+      reading.is_met(ours, check) or reading.is_met(result, check)
+    }
   }
 
   claim if fails refusal { names_its_conflicts(refusal, ours, contents) }
@@ -27,10 +30,17 @@ pub fn judge_checks(ours: Definitions, contents: Contents) -> ProofOnly<Definiti
   var all = preview(ours, contents), refresher = Refresher.new()
   for at, check in contents.checks {
     invariant is_preview(all, ours, contents.definitions)
-    invariant every earlier in contents.checks[..at] { reading.is_met(all, earlier) }
+    invariant every earlier in contents.checks[..at] {
+      reading.is_met(ours, earlier) or reading.is_met(all, earlier)
+    }
 
     Check { line, name, stated } = check
-    is_met = (refresher.fingerprint(edit all, all.id(name)) == stated) catch _ { false }
+    is_met = if identity_in(ours, name) is some(kept) {
+      fingerprint.of(kept) == stated
+    } else {
+      (refresher.fingerprint(edit all, all.id(name)) == stated) catch _ { false }
+    }
+
     if is_met { continue }
 
     conflicts = conflicts_reached(ours, contents.definitions, name)
@@ -54,30 +64,50 @@ fn conflicts_reached(ours: Definitions, theirs: Definitions, checked: Str) -> Li
 }
 
 // Returns what the checked types would reach once the gaps were filled, as far as the types that we
-// have hashed. Those reach no gap, so their identities will stay as they are. The rest of the
-// schema costs nothing, however large it is.
+// have hashed. Those reach no gap, so their identities will stay as they are. They're left
+// undefined, and are just given those identities, so what they reach costs nothing.
 fn preview(ours: Definitions, contents: Contents) -> Definitions {
   proved require ours.is_sound()
+  claim result.can_be_hashed() and is_preview(result, ours, contents.definitions)
+
+  var all = copy_unhashed(ours, contents)
+  for id in 0..all.entries.size {
+    invariant all.can_be_hashed() and is_preview(all, ours, contents.definitions)
+    invariant every entry in all.entries[id..] { entry.body is not none or entry.state is :stale }
+
+    if all.entries[id].body is none and identity_in(ours, all.entries[id].name) is some(kept) {
+      spec before = all
+      all.settle(u32(id), :current(kept))
+      proof definitions.same_graph_is_tidy(all, before)
+    }
+  }
+
+  all
+}
+
+// Copies the definitions that the checks lead to, ours first, and stops at our hashed types.
+fn copy_unhashed(ours: Definitions, contents: Contents) -> Definitions {
+  proved require ours.is_sound()
   claim result.is_sound() and is_preview(result, ours, contents.definitions)
+  claim every name: Text { result.known(name) is none }
 
   var all = Definitions.new(), waiting = List<Str>()
   for check in contents.checks { waiting.push(check.name) }
   while waiting.pop() is some(name) {
     invariant all.is_sound() and is_preview(all, ours, contents.definitions)
+    invariant every other: Text { all.known(other) is none }
 
-    if all.defines(name) { continue }
-    if ours.ids.get(name) is some(id) and ours.identity(id) is some(identity) {
-      all.add_stand_in(name, identity)
-      continue
-    }
-
+    if all.defines(name) or identity_in(ours, name) is not none { continue }
     flat = definition_in(ours, name) else definition_in(contents.definitions, name) else continue
     waiting.extend(flat.mentions)
-    proof definitions.nothing_hashed_reaches(all, name)
     all.define(name, flat)
   }
 
   all
+}
+
+fn identity_in(all: Definitions, name: Str) -> read Identity? {
+  all.identity(try all.ids.get(name))
 }
 
 fn definition_in(all: Definitions, name: Str) -> Flattened? {
@@ -91,17 +121,16 @@ fn definition_in(all: Definitions, name: Str) -> Flattened? {
   all.flattened(try all.ids.get(name))
 }
 
-// Each name has the identity that we keep for it, or else our definition, or else the text's.
+// Each definition is ours, or else the text's, and isn't one that we have hashed. An undefined name
+// has no identity but the one that we keep for it.
 pub spec fn is_preview(all: Definitions, ours: Definitions, theirs: Definitions) -> Bool {
   every name: Text {
-    if all.body_of(name) is not none {
-      if ours.known(name) is not none {
-        all.is_hashed_as_in(ours, name)
-      } else if ours.body_of(name) is not none {
-        all.is_defined_as_in(ours, name)
-      } else {
-        all.is_defined_as_in(theirs, name)
-      }
+    if all.body_of(name) is none {
+      all.known(name) is none or all.is_hashed_as_in(ours, name)
+    } else if ours.body_of(name) is not none {
+      all.is_defined_as_in(ours, name) and ours.known(name) is none
+    } else {
+      all.is_defined_as_in(theirs, name)
     }
   }
 }

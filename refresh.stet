@@ -36,8 +36,8 @@ pub fn Refresher.new() -> Refresher {
 // it stopped.
 pub fn Refresher.fingerprint(edit self, edit all: Definitions, start: Id) -> Fingerprint
     fails Unresolved {
-  proved require @is_idle() and all.is_sound()
-  claim @is_idle() and all.is_sound() and all.has_same_names(old all)
+  proved require @is_idle() and all.can_be_hashed()
+  claim @is_idle() and all.can_be_hashed() and all.has_same_names(old all)
   claim @only_hashes_stale(old self, all.entries, old all.entries)
   claim succeeds == definitions.is_current(all.entries, start)
   claim if succeeds {
@@ -177,8 +177,8 @@ fn Refresher.hash_group(edit self, edit all: Definitions, base: u32) fails Broke
   @stack.truncate(base)
 }
 
-// What was up to date is left alone, and the count goes up by one for each other that's now
-// current.
+// What was up to date or undefined is left alone, and the count goes up by one for each other
+// that's now current.
 pub spec fn Refresher.only_hashes_stale(
   self,
   earlier: Refresher,
@@ -187,7 +187,9 @@ pub spec fn Refresher.only_hashes_stale(
 ) -> Bool {
   now.size == before.size
     and (every id in 0..before.size {
-      if before[id].state is :current(_) { identical(now[id].state, before[id].state) }
+      if before[id].state is :current(_) or before[id].body is none {
+        identical(now[id].state, before[id].state)
+      }
     })
     and @hashed_count - earlier.hashed_count == current_count(now) - current_count(before)
 }

@@ -73,7 +73,7 @@ pub fn Definitions.open(edit self, id: Id, position: u32) {
 
 pub fn Definitions.settle(edit self, id: Id, take state: State) {
   proved require is_linked(@entries) and id < @entries.size
-  proved require @entries[id].state is :open(_) and is_settled(state)
+  proved require not is_settled(@entries[id].state) and is_settled(state)
   claim is_linked(@entries) and sets_state(@entries, old @entries, id, old state)
 
   @entries[id].state = state

@@ -35,11 +35,13 @@ pub spec fn Definitions.is_defined_as_in(self, other: Definitions, name: Str) ->
     and every at in 0..ours.size { @name_of(ours[at]) == other.name_of(theirs[at]) }
 }
 
-// Each name that `other` defines is defined the same here, or has the identity that's kept here.
+// Each of `other`'s definitions is the same here, and so is each identity that it has without one.
 pub spec fn Definitions.bears_out(self, other: Definitions) -> Bool {
   every name: Text {
     if other.body_of(name) is not none {
-      @is_defined_as_in(other, name) or other.is_hashed_as_in(self, name)
+      @is_defined_as_in(other, name)
+    } else {
+      other.known(name) is none or other.is_hashed_as_in(self, name)
     }
   }
 }

@@ -239,8 +239,9 @@ pub fn Schema.fill_gaps(edit self, text: Str) -> Filled fails Refusal {
       filling.judge_checks(old @definitions, contents)
     }
 
-    @definitions.bears_out(judged)
-      and every check in contents.checks { reading.is_met(judged, check) }
+    @definitions.bears_out(judged) and every check in contents.checks {
+      reading.is_met(@definitions, check) or reading.is_met(judged, check)
+    }
   }
 
   // A text that `read_text` would accept is refused only for a spoiled check.

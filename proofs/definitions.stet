@@ -256,16 +256,23 @@ spec fn Definitions.is_tidy_with(self, pending: [Use]) -> Bool {
     }
 }
 
-pub spec fn is_at_rest(entries: [Entry]) -> Bool {
-  every entry in entries {
-    entry.state is not :open(_) and (entry.state is :stale or entry.body is not none)
-  }
+spec fn Definitions.can_be_hashed_with(self, pending: [Use]) -> Bool {
+  @is_tidy_with(pending)
+    and is_linked(@entries)
+    and is_closed(@entries)
+    and every entry in @entries { entry.state is not :open(_) }
 }
 
 spec fn Definitions.is_sound_with(self, pending: [Use]) -> Bool {
-  @is_tidy_with(pending) and is_linked(@entries) and is_closed(@entries) and is_at_rest(@entries)
+  @can_be_hashed_with(pending)
+    and every entry in @entries { entry.body is not none or entry.state is :stale }
 }
 
+// This is all that hashing requires. It lets an undefined name have an identity from elsewhere.
+pub spec fn Definitions.can_be_hashed(self) -> Bool { @can_be_hashed_with([]) }
+
+// A schema always meets this, and editing, listing and writing require it. Here an undefined name
+// is always stale.
 pub spec fn Definitions.is_sound(self) -> Bool { @is_sound_with([]) }
 
 spec fn Definitions.are_uses_of(self, uses: [Use], mentions: [Str]) -> Bool {
@@ -338,7 +345,7 @@ pub spec fn Definitions.has_same_names(self, before: Definitions) -> Bool {
 }
 
 pub proof fn same_graph_is_tidy(now: Definitions, before: Definitions) {
-  require before.is_sound() and now.has_same_names(before)
+  require before.can_be_hashed() and now.has_same_names(before)
   claim now.is_tidy_with([])
 
   same_counts(now.entries, before.entries)

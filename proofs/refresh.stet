@@ -6,7 +6,7 @@ pub spec fn Refresher.is_idle(self) -> Bool { @stack.is_empty() and @visits.is_e
 // The stack has just the open definitions, and each knows its position.
 spec fn is_stacked(stack: [Id], entries: [Entry]) -> Bool {
   definitions.is_linked(entries)
-    and (every entry in entries { entry.state is :stale or entry.body is not none })
+    and (every entry in entries { entry.state is not :open(_) or entry.body is not none })
     and (every at in 0..stack.size {
       stack[at] < entries.size and entries[stack[at]].state is :open(position) and position == at
     })
