@@ -15,24 +15,31 @@ pub data Filled {
   conflicts: List<Text>,  // The names passed over though ours differ, in the order of their bytes.
 }
 
-// Returns the definitions among which the checks were met, for claims. A conflict needn't spoil a
-// check that reaches it, since ours may have the same structure.
-pub fn judge_checks(ours: Definitions, contents: Contents) -> ProofOnly<Definitions> fails Refusal {
-  proved require ours.is_sound()
-  claim if succeeds {
-    is_preview(result, ours, contents.definitions) and every check in contents.checks {
-      reading.is_met(ours, check) or reading.is_met(result, check)
-    }
+// Refuses a text at the first check that wouldn't hold once our definitions had taken the place of
+// its `conflicts`. It hashes the checked types again to find out, since a conflict needn't spoil a
+// check that reaches it: ours may have the same structure.
+//
+// The result is only for claims, and has the definitions among which the checks were met.
+pub fn judge_checks(
+  ours: Definitions,
+  contents: Contents,
+  conflicts: [Text],
+) -> ProofOnly<Definitions> fails Refusal {
+  proved require ours.is_sound() and merging.are_conflicts(conflicts, ours, contents.definitions)
+  claim if succeeds and not conflicts.is_empty() {
+    is_preview(result, ours, contents.definitions) and are_met(contents.checks, ours, result)
   }
 
+  claim if conflicts.is_empty() { succeeds and identical(result, contents.definitions) }
   claim if fails refusal { names_its_conflicts(refusal, ours, contents) }
+
+  // With no conflict, all that a check reaches will be defined as in the text, which has met it.
+  if conflicts.is_empty() { return proof_only(contents.definitions) }
 
   var all = preview(ours, contents), refresher = Refresher.new()
   for at, check in contents.checks {
     invariant is_preview(all, ours, contents.definitions)
-    invariant every earlier in contents.checks[..at] {
-      reading.is_met(ours, earlier) or reading.is_met(all, earlier)
-    }
+    invariant are_met(contents.checks[..at], ours, all)
 
     Check { line, name, stated } = check
     is_met = if identity_in(ours, name) is some(kept) {
@@ -43,24 +50,27 @@ pub fn judge_checks(ours: Definitions, contents: Contents) -> ProofOnly<Definiti
 
     if is_met { continue }
 
-    conflicts = conflicts_reached(ours, contents.definitions, name)
-    if conflicts.is_empty() {
+    listed = conflicts_reached(contents.definitions, conflicts, name)
+    if listed.is_empty() {
       panic("only a conflict can spoil a check that the text has met")
     }
 
-    fail Refusal { line, fault: :check_conflicts(name, conflicts) }
+    fail Refusal { line, fault: :check_conflicts(name, listed) }
   }
 
   proof_only(all)
 }
 
 // This follows the text's definitions and not ours, so its cost depends only on the text.
-fn conflicts_reached(ours: Definitions, theirs: Definitions, checked: Str) -> List<Text> {
-  proved require ours.is_sound() and theirs.is_sound()
-  claim are_conflicts_reached(result, ours, theirs, checked)
+fn conflicts_reached(theirs: Definitions, conflicts: [Text], checked: Str) -> List<Text> {
+  proved require theirs.is_sound() and listing.are_in_order(conflicts)
+  claim listing.are_in_order(result)
+  claim every name: Text {
+    result.has(name) == (conflicts.has(name) and theirs.reaches(checked, name))
+  }
 
   reached = Set.of(listing.reached(theirs, [theirs.ids[checked]]))
-  merging.conflicts(ours, theirs).filter(name => reached.has(theirs.ids[name]))
+  conflicts.filter(name => reached.has(theirs.ids[name]))
 }
 
 // Returns what the checked types would reach once the gaps were filled, as far as the types that we
@@ -121,9 +131,21 @@ fn definition_in(all: Definitions, name: Str) -> Flattened? {
   all.flattened(try all.ids.get(name))
 }
 
+// The rest of this file is for claims.
+
+// Each check was met by a hash that the schema keeps, or else among the `judged` definitions and
+// identities, which are all in the schema.
+pub spec fn keeps_checks(schema: Definitions, contents: Contents, judged: Definitions) -> Bool {
+  schema.bears_out(judged) and are_met(contents.checks, schema, judged)
+}
+
+spec fn are_met(checks: [Check], ours: Definitions, judged: Definitions) -> Bool {
+  every check in checks { reading.is_met(ours, check) or reading.is_met(judged, check) }
+}
+
 // Each definition is ours, or else the text's, and isn't one that we have hashed. An undefined name
 // has no identity but the one that we keep for it.
-pub spec fn is_preview(all: Definitions, ours: Definitions, theirs: Definitions) -> Bool {
+spec fn is_preview(all: Definitions, ours: Definitions, theirs: Definitions) -> Bool {
   every name: Text {
     if all.body_of(name) is none {
       all.known(name) is none or all.is_hashed_as_in(ours, name)

@@ -16,7 +16,7 @@ import ./listing
 import ./merging
 import ./parsing
 import ./paths
-import ./reading
+import ./reading { Contents }
 import ./refresh { Refresher }
 import ./refusal
 import ./types
@@ -218,55 +218,31 @@ pub fn Schema.read_text(edit self, text: Str) -> List<Text> fails Refusal {
 // ours stays. That refusal lists the conflicts that the checked type reaches in the text. A refused
 // text changes nothing.
 pub fn Schema.fill_gaps(edit self, text: Str) -> Filled fails Refusal {
+  spec ours = old @definitions
+
+  // Rule 8: a refused text changes nothing, and an accepted one keeps its checks.
   claim if fails { identical(self, old self) }
+  claim if succeeds {
+    contents = reading.accept(text)
+    judged: Definitions = filling.judge_checks(ours, contents, result.conflicts)
+    filling.keeps_checks(@definitions, contents, judged)
+  }
+
+  // Rule 10: a stray carriage return is refused.
   claim if parsing.has_stray_return(text) { fails }
-  claim if succeeds {
-    contents = reading.accept(text)
-    merging.has_taken_in(@definitions, old @definitions, contents.definitions, :just_gaps)
-      and result.checked == contents.checks.map(check => check.name)
-      and merging.are_conflicts(result.conflicts, old @definitions, contents.definitions)
-      and if merging.has_nothing_new(old @definitions, contents.definitions, :just_gaps) {
-        identical(self, old self)
-      }
-  }
 
-  // Each check was met among definitions and identities that are all in the schema now.
-  claim if succeeds {
-    contents = reading.accept(text)
-    judged: Definitions = if result.conflicts.is_empty() {
-      contents.definitions
-    } else {
-      filling.judge_checks(old @definitions, contents)
-    }
+  // Rule 11: just the gaps are filled, so none of our definitions changes, and nor does any hash.
+  claim if succeeds { @has_filled_gaps(old self, reading.accept(text), result) }
+  claim @definitions.has_same_hashes(ours) and @hashed_count() == (old self).hashed_count()
 
-    @definitions.bears_out(judged) and every check in contents.checks {
-      reading.is_met(@definitions, check) or reading.is_met(judged, check)
-    }
-  }
-
-  // A text that `read_text` would accept is refused only for a spoiled check.
+  // Rule 12: a text that `read_text` would accept is refused only for a spoiled check.
   claim if fails refusal and reading.accept(text) returns contents {
-    filling.names_its_conflicts(refusal, old @definitions, contents)
+    filling.names_its_conflicts(refusal, ours, contents)
   }
-
-  // Whatever the text says, none of our definitions changes, and no hash is discarded or made.
-  claim every name: Text {
-    if (old @definitions).body_of(name) is not none {
-      @definitions.is_defined_as_in(old @definitions, name)
-    }
-  }
-
-  claim every name: Text {
-    identical(@definitions.known(name), (old @definitions).known(name))
-  }
-
-  claim @hashed_count() == (old self).hashed_count()
 
   contents = reading.accept(text)
   conflicts = merging.conflicts(@definitions, contents.definitions)
-
-  // With no conflict, all that a check reaches will be defined as in the text, which has met it.
-  if not conflicts.is_empty() { _ = filling.judge_checks(@definitions, contents) }
+  _ = filling.judge_checks(@definitions, contents, conflicts)
   merging.take_in(edit @definitions, contents.definitions, :just_gaps)
   Filled { checked: contents.checks.map(check => check.name), conflicts }
 }
@@ -285,6 +261,16 @@ spec fn Schema.only_hashes_stale(self, before: Schema) -> Bool {
     and @refresher.only_hashes_stale(
       before.refresher, @definitions.entries, before.definitions.entries,
     )
+}
+
+// Each gap has the text's definition, no other definition has changed, and with no gap nothing has.
+// The answer has just the checked names and the conflicts.
+spec fn Schema.has_filled_gaps(self, before: Schema, contents: Contents, answer: Filled) -> Bool {
+  (ours, theirs) = (before.definitions, contents.definitions)
+  merging.has_taken_in(@definitions, ours, theirs, :just_gaps)
+    and (if merging.has_nothing_new(ours, theirs, :just_gaps) { identical(self, before) })
+    and answer.checked == contents.checks.map(check => check.name)
+    and merging.are_conflicts(answer.conflicts, ours, theirs)
 }
 
 pub proof fn hashing_keeps_reach(now: Schema, before: Schema, from: Str, to: Str) {
