@@ -2,6 +2,7 @@
 import random { Rng }
 import typeprint { Fault, Filled, Refusal, Schema }
 import ./model { Definitions }
+import ./refusals
 import ./samples
 import ./text_model
 import ./text_samples { airline, cents_line, fare_check, fare_line, route_line, rule_line }
@@ -79,18 +80,7 @@ test "ours stays even if it's broken" {
   expect schema.all_broken_names() == [:alias_loop("A")]
 }
 
-// Returns why the airline refuses a text, having seen that this changes nothing.
-fn refused(text: Str) -> Text {
-  var schema = airline()
-  before = schema.fingerprints()
-  _ = schema.fill_gaps(text) catch refusal {
-    expect schema.whole_text() == airline_text
-    expect schema.fingerprints() == before and schema.hashed_count() == 4
-    return "{refusal}"
-  }
-
-  panic("the text was accepted")
-}
+fn refused(text: Str) -> Text { "{refusals.by_airline(:fill_gaps, text)}" }
 
 // This is a partner's Fare, with a Rule of its own.
 const other_fare: Text =
@@ -200,19 +190,6 @@ test "a text can settle the fingerprint of a type of ours, outside any check" {
   expect "{schema.fingerprint("Fare")}" == "cc53d02d2cd77b6a"
 }
 
-// The text has no fault of its own, so only a conflict can make a schema refuse it.
-fn expect_spoiled(edit schema: Schema, text: Str, line: Int, conflicts: [Text]) {
-  _ = schema.fill_gaps(text) catch refusal {
-    expect refusal.line == line and not conflicts.is_empty()
-    expect refusal.fault is :check_conflicts(_, listed) and listed == conflicts
-    spelled = conflicts.map(name => text_model.type_name(name)).join(", ")
-    expect "{refusal}".ends_with("since it reaches a conflict: {spelled}")
-    return
-  }
-
-  panic("the text was accepted")
-}
-
 // Fills the gaps twice, in a schema that has these definitions and has hashed some of them.
 fn compare_with_model(edit rng: Rng, ours: Definitions, text: Str) {
   var schema = samples.schema_of(ours)
@@ -228,7 +205,14 @@ fn compare_with_model(edit rng: Rng, ours: Definitions, text: Str) {
     for _ in 0..2 { expect schema.fill_gaps(text) == answer }
     definitions = filling.definitions
   } catch text_model.RefusedAt { line, conflicts } {
-    for _ in 0..2 { expect_spoiled(edit schema, text, line, conflicts) }
+    // The text has no fault of its own, so only a conflict can make a schema refuse it.
+    spelled = conflicts.map(name => text_model.type_name(name)).join(", ")
+    for _ in 0..2 {
+      refusal = refusals.caught(edit schema, :fill_gaps, text)
+      expect refusal.line == line and not conflicts.is_empty()
+      expect refusal.fault is :check_conflicts(_, listed) and listed == conflicts
+      expect "{refusal}".ends_with("since it reaches a conflict: {spelled}")
+    }
   }
 
   expect schema.whole_text() == text_model.whole_text(definitions)

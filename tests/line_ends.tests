@@ -1,19 +1,16 @@
 // Rule 10: a carriage return that doesn't end a line is refused, since an editor may show what
 // follows it as another line.
 import typeprint { Schema }
+import ./refusals
 import ./text_samples { airline }
 
 // Returns the line at which both ways of reading refuse a text as outside the form.
 fn malformed_line(text: Str) -> Int {
   var schema = airline()
-  _ = schema.read_text(text) catch refusal {
-    expect refusal.fault is :malformed(_)
-    expect schema.fill_gaps(text) fails refusal
-    expect schema.whole_text() == airline().whole_text()
-    return refusal.line
-  }
-
-  panic("the text was accepted")
+  refusal = refusals.caught(edit schema, :read_text, text)
+  expect refusal.fault is :malformed(_)
+  expect refusals.caught(edit schema, :fill_gaps, text) == refusal
+  refusal.line
 }
 
 test malformed_line {

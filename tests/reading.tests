@@ -1,6 +1,7 @@
 // Rules 7 and 8, on the texts that are accepted and refused.
 import random
 import typeprint { Fault, Fingerprint, Refusal, Schema }
+import ./refusals
 import ./text_samples { airline, cents_line, fare_check, fare_line, route_line, rule_line }
 
 test "an empty text is accepted, and has no names" {
@@ -50,20 +51,7 @@ test "checks may stand anywhere, and their names are returned in the text's orde
   expect schema.read_text(text) == ["Rule", "Fare", "Rule"]
 }
 
-// Returns why the airline refuses a text, having seen that this changes nothing.
-fn refusal_of(text: Str) -> Refusal {
-  var schema = airline()
-  before = schema.fingerprints()
-  _ = schema.read_text(text) catch refusal {
-    expect schema.whole_text() == airline().whole_text()
-    expect schema.fingerprints() == before and schema.hashed_count() == 4
-    return refusal
-  }
-
-  panic("the text was accepted")
-}
-
-fn refused(text: Str) -> Text { "{refusal_of(text)}" }
+fn refused(text: Str) -> Text { "{refusals.by_airline(:read_text, text)}" }
 
 const fare_text: Text = fare_check + cents_line + fare_line + rule_line
 const altered: Text = fare_text.replace("chars(2)", "chars(3)")
@@ -87,14 +75,15 @@ test refused {
 
 test "the first fault is given, and a check is judged only if there's no other" {
   repeated = "B = list(choice(\n\"a\": text, a: text))\n"
-  expect refusal_of(repeated + "Oops") == Refusal { line: 1, fault: :repeated_field("a") }
-  expect refusal_of(altered + repeated).line == 5
-  expect refusal_of(altered + cents_line + repeated)
+  expect refusals.by_airline(:read_text, repeated + "Oops")
+    == Refusal { line: 1, fault: :repeated_field("a") }
+  expect refusals.by_airline(:read_text, altered + repeated).line == 5
+  expect refusals.by_airline(:read_text, altered + cents_line + repeated)
     == Refusal { line: 5, fault: :defined_twice("Cents") }
 
   wrong = "check Fare 4caa9182382a6e63\n"
   found: Fault = :wrong_fingerprint("Fare", Fingerprint { value: 0x4caa_9182_382a_6e62 })
-  expect refusal_of(fare_text + wrong + "check A 0000000000000000")
+  expect refusals.by_airline(:read_text, fare_text + wrong + "check A 0000000000000000")
     == Refusal { line: 5, fault: found }
 }
 

@@ -1,6 +1,7 @@
 // Rule 13, on the words for paths, differences and failures, whose names come from outsiders.
 import random
 import typeprint { Difference, DuplicateField, Schema, Shape, Step }
+import ./refusals
 import ./text_model
 import ./text_samples
 
@@ -73,13 +74,6 @@ test "so does one whose names look like other steps" {
   }
 }
 
-// Why filling a schema's gaps is refused. That has every fault of ordinary reading too.
-fn refusal_of(schema: Schema, text: Str) -> Text {
-  var filled = copy schema
-  _ = filled.fill_gaps(text) catch refusal { return "{refusal}" }
-  panic("the text was accepted")
-}
-
 // The words of each kind of failure that has a type's name.
 fn words_about_type(name: Str) -> List<Text> {
   var schema = Schema.new()
@@ -97,7 +91,8 @@ fn words_about_type(name: Str) -> List<Text> {
     "{spelled} = text\n{spelled} = text",
   ]
 
-  texts.map(text => refusal_of(schema, text)) + [undefined, looped]
+  // Filling gaps has every fault of ordinary reading too.
+  texts.map(text => "{refusals.caught(edit schema, :fill_gaps, text)}") + [undefined, looped]
 }
 
 // The same for a field's name, along with a difference.
@@ -106,7 +101,8 @@ fn words_about_field(name: Str) -> List<Text> {
   schema.define("A", :choice([(name, :text), (name, :text)])) catch e { repeated = "{e}" }
   field = "{text_model.field_name(name)}: text"
   found = difference_of("list(record())", "list(record({field}))")
-  [repeated, refusal_of(schema, "A = record({field}, {field})"), "{found}"]
+  refusal = refusals.caught(edit schema, :fill_gaps, "A = record({field}, {field})")
+  [repeated, "{refusal}", "{found}"]
 }
 
 fn expect_spelled_as_in_a_text(name: Str) {
