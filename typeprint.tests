@@ -1,11 +1,11 @@
-fn schema_of(definitions: [(Text, Type)]) -> Schema {
+fn schema_defining(definitions: [(Text, Type)]) -> Schema {
   var schema = Schema.new()
   for (name, definition) in definitions { schema.define(name, definition) }
   schema
 }
 
 fn print_of(definition: Type) -> Fingerprint {
-  var schema = schema_of([("It", definition)])
+  var schema = schema_defining([("It", definition)])
   schema.fingerprint("It")
 }
 
@@ -14,12 +14,12 @@ fn rule(inner: Type) -> Type { :record([("carrier", :chars(2)), ("fares", :list(
 fn pair(left: Type, right: Type) -> Type { :record([("left", left), ("right", right)]) }
 
 fn fares() -> Schema {
-  schema_of([("Fare", fare(:unsigned(32), :named("Rule"))), ("Rule", rule(:named("Fare")))])
+  schema_defining([("Fare", fare(:unsigned(32), :named("Rule"))), ("Rule", rule(:named("Fare")))])
 }
 
 test "order, names and aliases don't change a fingerprint" {
   var ours = fares()
-  var theirs = schema_of([
+  var theirs = schema_defining([
     ("Condition", :record([("fares", :list(:named("Price"))), ("carrier", :chars(2))])),
     ("Price", :named("Tariff")),
     ("Tariff", fare(:named("Cents"), :named("Condition"))),
@@ -39,7 +39,7 @@ test "unrolling doesn't change a fingerprint" {
 }
 
 test "a loop joins the higher of two cycles, even if a copy of the lower was hashed later" {
-  var schema = schema_of([
+  var schema = schema_defining([
     ("Low", :list(:named("Low"))),
     ("High", :record([("a", :named("Low")), ("b", :named("High")), ("c", :named("High"))])),
     ("Copy", :list(:named("Copy"))),
@@ -101,7 +101,7 @@ test "a broken name only stops the types that reach it" {
 }
 
 test "a type that was found broken is looked at again after an edit on the way" {
-  var schema = schema_of([
+  var schema = schema_defining([
     ("Trip", pair(:named("Leg"), :named("Price"))),
     ("Leg", :list(:named("Airport"))),
     ("Price", :named("Cents")),
@@ -168,12 +168,12 @@ test "a refused definition leaves the old one" {
 }
 
 fn difference_text(ours: Type, theirs: Type) -> Text? {
-  schema = schema_of([("Ours", ours), ("Theirs", theirs)])
+  schema = schema_defining([("Ours", ours), ("Theirs", theirs)])
   schema.difference("Ours", schema, "Theirs").map(found => "{found}")
 }
 
 test "a difference says where it is, and what each side has there" {
-  theirs = schema_of([
+  theirs = schema_defining([
     ("Price", fare(:unsigned(32), rule(:named("Wide")))),
     ("Wide", fare(:unsigned(64), rule(:named("Price")))),
   ])
@@ -209,7 +209,7 @@ test "a path's text shows a step into a field with no name" {
 }
 
 test "two types that share a fingerprint still have a difference" {
-  var schema = schema_of([
+  var schema = schema_defining([
     ("A", :record([("lnmmdcbddchfball", :text)])),
     ("B", :record([("ollfnelilbgnbmcj", :text)])),
   ])
@@ -233,7 +233,7 @@ test "the order of an enumeration's cases counts only if it's in their names" {
 }
 
 test "a difference isn't guessed at past a broken name" {
-  schema = schema_of([("Trip", :list(:named("Leg"))), ("Echo", :named("Echo"))])
+  schema = schema_defining([("Trip", :list(:named("Leg"))), ("Echo", :named("Echo"))])
   expect schema.difference("Trip", schema, "Trip") fails :undefined("Leg")
   expect schema.difference("Trip", schema, "Echo") fails :alias_loop("Echo")
   expect schema.difference("Trip", fares(), "Trip") fails :undefined("Trip")

@@ -3,6 +3,7 @@
 // number of types.
 import random
 import typeprint { Field, Filled, Refusal, Schema, Type, Unresolved }
+import ../tests/fare_texts { agency_text }
 
 data WrongAnswer { about: Text }
 
@@ -462,28 +463,25 @@ fn tangled_gaps(size: Int) {
 // The first of these, and its time limit, are the owner's.
 fn gaps_beside_a_ring() {
   var schema = numbered_ring()
-  text = """
-    check Price 82eb578267adb432
-    Price = record(amount: unsigned(32), rules: Terms)
-    Terms = list(record(carrier: chars(3), fares: list(Price)))
-
-    """
   within_ten_seconds("fill gaps 20,000 times beside a ring of 70,000", () => {
     for _ in 0..20_000 {
-      check(schema.fill_gaps(text) == Filled { checked: ["Price"], conflicts: [] }, "a small text")
+      check(
+        schema.fill_gaps(agency_text) == Filled { checked: ["Price"], conflicts: [] },
+        "a small text",
+      )
     }
   })
 
   within_ten_seconds("the same with a conflict that no check reaches", () => {
     for _ in 0..20_000 {
-      check(schema.fill_gaps(text + "T0 = text").conflicts == ["T0"], "a small conflict")
+      check(schema.fill_gaps(agency_text + "T0 = text").conflicts == ["T0"], "a small conflict")
     }
   })
 
   schema.define("Terms", :text)
   within_ten_seconds("the same with one that's refused", () => {
     for _ in 0..20_000 {
-      check(unfilled(edit schema, text)?.line == 1, "a small refusal")
+      check(unfilled(edit schema, agency_text)?.line == 1, "a small refusal")
     }
   })
 }

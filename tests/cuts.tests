@@ -1,8 +1,9 @@
 // What README.md and TEXT.md say of a text that's cut short.
 import random
 import typeprint { Schema, Type }
+import ./fare_texts { cents_line, fare_check, fare_line, rule_line }
 import ./samples
-import ./text_samples { airline, cents_line, fare_check, fare_line, rule_line }
+import ./text_samples { airline }
 
 test "a text with no check can be cut to another that's valid" {
   var schema = airline()

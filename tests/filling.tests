@@ -1,26 +1,14 @@
 // Rules 8, 11 and 12, on the texts that fill a schema's gaps.
 import random { Rng }
 import typeprint { Fault, Filled, Refusal, Schema }
+import ./fare_texts {
+  agency_text, airline_text, cents_line, fare_check, fare_line, fare_text, route_line, rule_line,
+}
 import ./model { Definitions }
 import ./refusals
 import ./samples
 import ./text_model
-import ./text_samples { airline, cents_line, fare_check, fare_line, route_line, rule_line }
-
-const airline_text: Text = cents_line + fare_line + route_line + rule_line
-const fare_text: Text = fare_check + cents_line + fare_line + rule_line
-const agency_text = """
-  check Price 82eb578267adb432
-  Price = record(amount: unsigned(32), rules: Terms)
-  Terms = list(record(carrier: chars(3), fares: list(Price)))
-
-  """
-
-fn schema_of(text: Str) -> Schema {
-  var schema = Schema.new()
-  _ = schema.read_text(text)
-  schema
-}
+import ./text_samples { airline, schema_from_text }
 
 test "only what's missing is added, and nothing is hashed again" {
   var schema = airline()
@@ -68,13 +56,13 @@ test "a conflict is what ordinary reading would count as an edit" {
 
 test "conflicts are sorted by their bytes, and a name that the text only mentions isn't one" {
   ours = "\"é\" = A\nb = A\nZ = A\n\"\" = A\nA = text\nB = text\n"
-  var schema = schema_of(ours)
+  var schema = schema_from_text(ours)
   theirs = "b = B\n\"é\" = B\n\"\" = B\nZ = B\n"
   expect schema.fill_gaps(theirs).conflicts == ["", "Z", "b", "é"]
 }
 
 test "ours stays even if it's broken" {
-  var schema = schema_of("A = A")
+  var schema = schema_from_text("A = A")
   expect schema.fill_gaps("A = text\nB = list(A)") == Filled { checked: [], conflicts: ["A"] }
   expect schema.whole_text() == "A = A\nB = list(A)\n"
   expect schema.all_broken_names() == [:alias_loop("A")]
@@ -127,7 +115,7 @@ test "a refusal names the conflicts that the checked type reaches, even harmless
 }
 
 test "it follows the text's definitions and not ours, and hands over the names as they are" {
-  var schema = schema_of("A = list(Ours)\nOurs = text\n\"text\" = text\n\"\\x0a\" = text")
+  var schema = schema_from_text("A = list(Ours)\nOurs = text\n\"text\" = text\n\"\\x0a\" = text")
   text = """
     check A 406a202b87a1b639
     A = "text"
@@ -143,7 +131,7 @@ test "it follows the text's definitions and not ours, and hands over the names a
 
 test "a checked type mustn't reach a name of ours that would stay broken" {
   ours = each("A = A\n", "A = Nope\n", "A = B\n")
-  var schema = schema_of(ours)
+  var schema = schema_from_text(ours)
   expect schema.fill_gaps("B = A\nA = text\ncheck B 406a202b87a1b639") fails Refusal {
     line: 3,
     fault: :check_conflicts("B", ["A"]),
@@ -161,7 +149,7 @@ test "a conflict that no check reaches is only listed" {
 
 test "so is one that leaves the checked type with its stated fingerprint" {
   // Our Cents has the text's structure, once the text has filled the gap that it leads to.
-  var schema = schema_of("Cents = Money\nMoney = Word")
+  var schema = schema_from_text("Cents = Money\nMoney = Word")
   expect schema.fill_gaps(fare_text + "Word = unsigned(32)")
     == Filled { checked: ["Fare"], conflicts: ["Cents"] }
   expect schema.hashed_count() == 0
@@ -182,7 +170,7 @@ test "a checked type may lead into a cycle of ours, hashed or not, and is writte
 }
 
 test "a text can settle the fingerprint of a type of ours, outside any check" {
-  var schema = schema_of("Fare = record(tax: Tax)")
+  var schema = schema_from_text("Fare = record(tax: Tax)")
   expect schema.fill_gaps("check Note 406a202b87a1b639\nNote = text\nTax = boolean")
     == Filled { checked: ["Note"], conflicts: [] }
   expect "{schema.fingerprint("Fare")}" == "cc53d02d2cd77b6a"

@@ -1,8 +1,11 @@
 // Rules 7 and 8, on the texts that are accepted and refused.
 import random
 import typeprint { Fault, Fingerprint, Refusal, Schema }
+import ./fare_texts {
+  agency_text, cents_line, fare_check, fare_line, fare_text, route_line, rule_line,
+}
 import ./refusals
-import ./text_samples { airline, cents_line, fare_check, fare_line, route_line, rule_line }
+import ./text_samples { airline }
 
 test "an empty text is accepted, and has no names" {
   var schema = Schema.new()
@@ -11,13 +14,7 @@ test "an empty text is accepted, and has no names" {
 
 test "a partner's text leads to the path that differs" {
   var agency = Schema.new()
-  text = """
-    check Price 82eb578267adb432
-    Price = record(amount: unsigned(32), rules: Terms)
-    Terms = list(record(carrier: chars(3), fares: list(Price)))
-
-    """
-  expect agency.read_text(text) == ["Price"]
+  expect agency.read_text(agency_text) == ["Price"]
   found = airline().difference("Fare", agency, "Price") else panic("they differ")
   expect "{found}" == "rules[].carrier: chars(2) versus chars(3)"
 }
@@ -53,7 +50,6 @@ test "checks may stand anywhere, and their names are returned in the text's orde
 
 fn refused(text: Str) -> Text { "{refusals.by_airline(:read_text, text)}" }
 
-const fare_text: Text = fare_check + cents_line + fare_line + rule_line
 const altered: Text = fare_text.replace("chars(2)", "chars(3)")
 
 test refused {

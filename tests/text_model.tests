@@ -1,5 +1,5 @@
-// A slow and plain version of the text form, written from the ticket's words. It shares no code
-// with the real one.
+// A slow and plain version of the text form, written from TEXT.md, and for filling gaps from
+// README.md. It shares no code with the real one.
 import typeprint { Field, Step, Type }
 import ./model { Definitions }
 

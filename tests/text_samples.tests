@@ -14,11 +14,11 @@ pub fn airline() -> Schema {
   schema
 }
 
-pub const fare_check = "check Fare 4caa9182382a6e62\n"
-pub const cents_line = "Cents = unsigned(32)\n"
-pub const fare_line = "Fare = record(amount: Cents, rules: list(Rule))\n"
-pub const route_line = "Route = array(2, chars(3))\n"
-pub const rule_line = "Rule = record(carrier: chars(2), fares: list(Fare))\n"
+pub fn schema_from_text(text: Str) -> Schema {
+  var schema = Schema.new()
+  _ = schema.read_text(text)
+  schema
+}
 
 pub fn odd_names() -> Schema {
   var schema = Schema.new()

@@ -1,13 +1,14 @@
 // Rule 7, and the text that's written.
 import random
 import typeprint { Schema, Type }
+import ./fare_texts { airline_text, fare_line, fare_text, route_line, rule_line }
 import ./model
 import ./text_model
-import ./text_samples { airline, cents_line, fare_check, fare_line, route_line, rule_line }
+import ./text_samples { airline }
 
 test "a whole schema's text is sorted, hashes nothing and may have broken names" {
   var schema = airline()
-  expect schema.whole_text() == cents_line + fare_line + route_line + rule_line
+  expect schema.whole_text() == airline_text
   expect schema.remove("Cents")
   expect schema.whole_text() == fare_line + route_line + rule_line
   expect schema.hashed_count() == 0
@@ -16,7 +17,7 @@ test "a whole schema's text is sorted, hashes nothing and may have broken names"
 
 test "a type's text is its check and just what it reaches" {
   var schema = airline()
-  expect schema.type_text("Fare") == fare_check + cents_line + fare_line + rule_line
+  expect schema.type_text("Fare") == fare_text
   expect schema.hashed_count() == 3
   expect schema.type_text("Nope") fails :undefined("Nope")
 
