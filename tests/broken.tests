@@ -1,5 +1,5 @@
 // Rule 6, on the lists of broken names.
-import random { Rng }
+import random
 import typeprint { Schema, Type, Unresolved }
 import ./model { Definitions }
 import ./samples { Spelling, Style }
@@ -136,16 +136,6 @@ fn expect_fingerprints_agree(edit schema: Schema) {
   expect listed.is_empty()
 }
 
-// Returns a new definition, or none for a removal.
-fn any_edit(edit rng: Rng, style: Style, alias_chance: F64) -> Type? {
-  if rng.chance(alias_chance) { return :named(samples.pick(edit rng, style.names)) }
-  match rng.below(5) {
-    0 => none
-    1 => style.any_scalar(edit rng)
-    else => style.any_compound(edit rng, 1)
-  }
-}
-
 test "after any edits and calls, lists are the model's, and fingerprints agree" (seed: u64) {
   var rng = random.new(seed), schema = Schema.new(), definitions = Definitions()
   used = names[..1 + rng.below(names.size)]
@@ -153,7 +143,7 @@ test "after any edits and calls, lists are the model's, and fingerprints agree" 
   alias_chance = rng.float()
   for _ in 0..40 {
     edited = samples.pick(edit rng, used)
-    if any_edit(edit rng, style, alias_chance) is some(whole) {
+    if style.any_edit(edit rng, alias_chance, compound_chance: 0.6) is some(whole) {
       schema.define(edited, whole)
       definitions[edited] = whole
     } else {

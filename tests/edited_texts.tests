@@ -4,21 +4,7 @@ import typeprint { Filled, Schema }
 import ./model
 import ./samples { Style }
 import ./text_model
-import ./text_samples
-
-// The whole text of a random schema, with a check for some of its types.
-fn any_text(edit rng: Rng, style: Style) -> Text {
-  var schema = Schema.new()
-  _ = text_samples.edit_at_random(edit rng, edit schema, style)
-  var lines = schema.whole_text().lines().map(line => "{line}")
-  for name in style.names {
-    text = schema.type_text(name) catch _ { continue }
-    if rng.chance(0.5) { lines.push(text.cut('\n').0) }
-  }
-
-  rng.shuffle(edit lines)
-  lines.join("\n")
-}
+import ./text_samples { any_text }
 
 // Makes only the changes that a reader has to accept.
 fn laid_out(edit rng: Rng, text: Str) -> Text {

@@ -1,22 +1,10 @@
-import random { Rng }
-import typeprint { Fingerprint, Schema, Type }
+import random
+import typeprint { Fingerprint, Schema }
 import ./model { Definitions }
-import ./samples { Spelling, Style }
+import ./samples { Style }
 import ./text_samples
 
 const names: List<Text> = ["A", "B", "C", "D", "E", "F"]
-
-// Returns a new definition, or none for a removal.
-fn any_edit(edit rng: Rng, spelling: Spelling) -> Type? {
-  // Using only the first few names leaves some types that can't reach the others.
-  style = Style { names: names[..1 + rng.below(names.size)], spelling, variety: 0.2 }
-  match rng.below(10) {
-    0 => none
-    1 => :named(samples.pick(edit rng, style.names))
-    2 => :unsigned(spelling.widths[rng.below(2)])
-    else => style.any_compound(edit rng, 1)
-  }
-}
 
 // Returns a type's fingerprint, having checked it, or the reason that there's none, with the model.
 fn checked(edit schema: Schema, definitions: Definitions, name: Str) -> Fingerprint? {
@@ -43,7 +31,10 @@ test "after any edits, fingerprints are right, and only what reaches an edit cha
   for _ in 0..40 {
     edited = samples.pick(edit rng, names)
     untouched.retain((name, _) => not model.names_reached(definitions, name).has(edited))
-    if any_edit(edit rng, spelling) is some(whole) {
+
+    // Using only the first few names leaves some types that can't reach the others.
+    style = Style { names: names[..1 + rng.below(names.size)], spelling, variety: 0.2 }
+    if style.any_edit(edit rng, alias_chance: 0.1, compound_chance: 7.0 / 9.0) is some(whole) {
       schema.define(edited, whole)
       definitions[edited] = whole
     } else {

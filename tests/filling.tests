@@ -215,23 +215,10 @@ fn compare_with_model(edit rng: Rng, ours: Definitions, text: Str) {
   }
 }
 
-// Writes all of these definitions in any order, with a check of some of the types.
-fn checked_text(edit rng: Rng, definitions: Definitions) -> Text {
-  var schema = samples.schema_of(definitions)
-  var lines = schema.whole_text().lines().map(line => "{line}")
-  for name, _ in definitions {
-    text = schema.type_text(name) catch _ { continue }
-    if rng.chance(0.3) { lines.push(text.cut('\n').0) }
-  }
-
-  rng.shuffle(edit lines)
-  lines.join("\n")
-}
-
 test "gaps are filled as in the model, with odd names and broken ones" (seed: u64) {
-  var rng = random.new(seed), ours = Schema.new(), theirs = Schema.new()
+  var rng = random.new(seed), ours = Schema.new()
   style = text_samples.any_style(edit rng)
-  text = checked_text(edit rng, text_samples.edit_at_random(edit rng, edit theirs, style))
+  text = text_samples.any_text(edit rng, style, check_chance: 0.3)
   compare_with_model(edit rng, text_samples.edit_at_random(edit rng, edit ours, style), text)
 }
 
@@ -240,7 +227,8 @@ test "so they are between partners who nearly agree" (seed: u64) {
   var rng = random.new(seed)
   spelling = samples.any_spelling(edit rng)
   originals = samples.any_definitions(edit rng, spelling)
-  text = checked_text(edit rng, samples.with_twins(edit rng, originals, "'"))
+  theirs = samples.with_twins(edit rng, originals, "'")
+  text = text_samples.checked_text(edit rng, theirs, check_chance: 0.3)
   var ours = samples.with_twins(edit rng, originals, "'")
   style = samples.Style { names: ours.keys() + ["Nope"], spelling, variety: 0.3 }
   ours.retain((_, _) => rng.chance(0.7))

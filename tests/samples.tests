@@ -76,6 +76,14 @@ pub fn Style.any_scalar(self, edit rng: Rng) -> Type {
   scalars[rng.below(scalars.size)]
 }
 
+// Returns a new definition, or none for a removal. What isn't an alias is a compound by the second
+// chance, and is otherwise as likely to be a scalar as a removal.
+pub fn Style.any_edit(self, edit rng: Rng, alias_chance: F64, compound_chance: F64) -> Type? {
+  if rng.chance(alias_chance) { return :named(pick(edit rng, @names)) }
+  if rng.chance(compound_chance) { return @any_compound(edit rng, 1) }
+  if rng.chance(0.5) { @any_scalar(edit rng) } else { none }
+}
+
 // Adds a twin of each definition, named with the suffix, that has its structure but is written
 // another way. A twin's references lead to originals, to twins, through aliases, or are unrolled.
 pub fn with_twins(edit rng: Rng, originals: Definitions, suffix: Str) -> Definitions {

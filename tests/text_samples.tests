@@ -89,3 +89,22 @@ pub fn edit_at_random(edit rng: Rng, edit schema: Schema, style: Style) -> Defin
 
   definitions
 }
+
+// Writes all of these definitions in any order, with a check of some of the types.
+pub fn checked_text(edit rng: Rng, definitions: Definitions, check_chance: F64) -> Text {
+  var schema = samples.schema_of(definitions)
+  var lines = schema.whole_text().lines().map(line => "{line}")
+  for name, _ in definitions {
+    text = schema.type_text(name) catch _ { continue }
+    if rng.chance(check_chance) { lines.push(text.cut('\n').0) }
+  }
+
+  rng.shuffle(edit lines)
+  lines.join("\n")
+}
+
+// The same for the definitions that random edits leave.
+pub fn any_text(edit rng: Rng, style: Style, check_chance: F64 = 0.5) -> Text {
+  var schema = Schema.new()
+  checked_text(edit rng, edit_at_random(edit rng, edit schema, style), check_chance)
+}
