@@ -16,14 +16,29 @@ data TooSlow { about: Text }
 fn type_count() -> Int { Env.args().first()?.to_int() else 100_000 }
 
 // The slowest step takes about 14 µs for each type, so this leaves room for a slow machine.
-const limit_per_type: Duration = 300us
+fn usual_limit() -> Duration { 1s + 300us * type_count() }
 
-fn timed<E>(label: Str, work: fn() fails E) fails E | TooSlow {
+// This is for the steps whose work doesn't grow with the number of types.
+const fixed_limit: Duration = 10s
+
+// A small text is sent this many times, so that a cost for each type beside it would show.
+const many = 20_000
+
+// Does some work a number of times, and prints how long that took. It gives up as soon as it's over
+// its own limit or the usual one, since the rest might take an hour. A step within another is
+// printed first, and its label is indented.
+fn timed<E>(label: Str, times: Int = 1, limit: Duration? = none, work: fn() fails E)
+    fails E | TooSlow {
+  allowed = min(limit else usual_limit(), usual_limit())
   start = Clock.monotonic()
-  work()
-  elapsed = Clock.monotonic() - start
-  Console.print("{label.pad_end(56)}{elapsed}")
-  if elapsed > 1s + limit_per_type * type_count() { fail TooSlow { about: label } }
+  for done in 1..=times {
+    work()
+    if Clock.monotonic() - start >= allowed {
+      fail TooSlow { about: "{label}, after {done} of {times}" }
+    }
+  }
+
+  Console.print("{label.pad_end(56)}{Clock.monotonic() - start}")
 }
 
 fn fare(number: Int, next: Int, other: Int) -> Type {
@@ -312,10 +327,8 @@ fn loader(size: Int) {
     check(load_root(size / 2).map(list => list.size) == [size / 2, size / 2, 0], "the levels")
   })
 
-  // This size and its time limit are the owner's.
-  start = Clock.monotonic()
-  lists = load_root(40_000)
-  if Clock.monotonic() - start >= 10s { fail TooSlow { about: "a record of 40,000 fields" } }
+  var lists = List<List<Unresolved>>()
+  timed("the same with 40,000 fields", limit: fixed_limit, () => { lists = load_root(40_000) })
   check(lists.map(list => list.size) == [40_000, 40_000, 0], "the levels")
   check(
     lists[0][..4] == [:undefined("T0"), :undefined("T1"), :undefined("T10"), :undefined("T100")],
@@ -388,28 +401,28 @@ fn awkward_texts(size: Int) {
   })
 }
 
-// These sizes and their time limit are the owner's.
-fn owners_texts() {
+// These have checks, so their sizes are fixed by the fingerprints that they state.
+fn deep_and_long_texts() {
   deep =
     "check Deep 0ac1741803611467\nDeep = {"list(".repeat(1_000_000)}text{")".repeat(1_000_000)}\n"
-  within_ten_seconds("read and write a million lists, one inside another", () => {
+  timed("read and write a million lists, one inside another", limit: fixed_limit, () => {
     var schema = Schema.new()
     check(schema.read_text(deep) == ["Deep"] and schema.type_text("Deep") == deep, "a deep text")
   })
 
-  within_ten_seconds("fill a gap with them, through a conflict", () => {
+  timed("fill a gap with them, through a conflict", limit: fixed_limit, () => {
     var schema = Schema.new()
     schema.define("Item", :named("Word"))
     text = deep.replace("text", "Item") + "Item = text\nWord = text"
     check(schema.fill_gaps(text) == Filled { checked: ["Deep"], conflicts: ["Item"] }, "a deep gap")
   })
 
-  within_ten_seconds("refuse them without the last parenthesis", () => {
+  timed("refuse them without the last parenthesis", limit: fixed_limit, () => {
     check(refused_line(deep.trim_suffix(")\n") + "\n") == 2, "an unclosed text")
   })
 
   ring = List.filled_by(70_000, at => "T{at} = array({at}, T{(at + 1) % 70_000})\n").join("")
-  within_ten_seconds("read a checked ring of 70,000 definitions", () => {
+  timed("read a checked ring of 70,000 definitions", limit: fixed_limit, () => {
     var schema = Schema.new()
     check(schema.read_text("check T38634 f82d98acc7f74ae1\n{ring}") == ["T38634"], "a ring's text")
   })
@@ -460,47 +473,47 @@ fn tangled_gaps(size: Int) {
   check(ours.hashed_count() == 0, "what filling gaps hashes")
 }
 
-// The first of these, and its time limit, are the owner's.
+// A small text is quick beside a large schema that its checks don't lead into.
 fn gaps_beside_a_ring() {
   var schema = numbered_ring()
-  within_ten_seconds("fill gaps 20,000 times beside a ring of 70,000", () => {
-    for _ in 0..20_000 {
-      check(
-        schema.fill_gaps(agency_text) == Filled { checked: ["Price"], conflicts: [] },
-        "a small text",
-      )
-    }
+  timed("fill gaps 20,000 times beside a ring of 70,000", times: many, limit: fixed_limit, () => {
+    check(
+      schema.fill_gaps(agency_text) == Filled { checked: ["Price"], conflicts: [] },
+      "a small text",
+    )
   })
 
-  within_ten_seconds("the same with a conflict that no check reaches", () => {
-    for _ in 0..20_000 {
-      check(schema.fill_gaps(agency_text + "T0 = text").conflicts == ["T0"], "a small conflict")
-    }
+  timed("the same with a conflict that no check reaches", times: many, limit: fixed_limit, () => {
+    check(schema.fill_gaps(agency_text + "T0 = text").conflicts == ["T0"], "a small conflict")
   })
 
   schema.define("Terms", :text)
-  within_ten_seconds("the same with one that's refused", () => {
-    for _ in 0..20_000 {
-      check(unfilled(edit schema, agency_text)?.line == 1, "a small refusal")
-    }
+  timed("the same with one that's refused", times: many, limit: fixed_limit, () => {
+    check(unfilled(edit schema, agency_text)?.line == 1, "a small refusal")
   })
 }
 
-// These cases, and their time limit, are the owner's.
+// So is one whose checks lead into a hashed ring. Here the limit covers hashing that ring too.
 fn gaps_into_a_ring() {
-  within_ten_seconds("refuse 40,000 texts that lead into a hashed ring", () => {
+  timed("refuse 40,000 texts that lead into a hashed ring", limit: fixed_limit, () => {
     var schema = numbered_ring()
     _ = schema.fingerprint("T0")
     direct = "T0 = text\ncheck T0 406a202b87a1b639"
     boxed = "check Box a1c1892f5632dfcd\nBox = optional(T0)\nT0 = text"
     for_t0 = Refusal { line: 2, fault: :check_conflicts("T0", ["T0"]) }
     for_box = Refusal { line: 1, fault: :check_conflicts("Box", ["T0"]) }
-    many_times(() => check(unfilled(edit schema, direct) == for_t0, "a check of ours"))
-    many_times(() => check(unfilled(edit schema, boxed) == for_box, "a check of a gap"))
+    timed("  with a check of ours", times: many, limit: fixed_limit, () => {
+      check(unfilled(edit schema, direct) == for_t0, "a check of ours")
+    })
+
+    timed("  with a check of a gap", times: many, limit: fixed_limit, () => {
+      check(unfilled(edit schema, boxed) == for_box, "a check of a gap")
+    })
+
     check(schema.hashed_count() == 70_000, "what a refusal hashes")
   })
 
-  within_ten_seconds("accept 20,000 that do", () => {
+  timed("accept 20,000 that do", limit: fixed_limit, () => {
     var schema = Schema.new()
     for at in 0..70_000 {
       schema.define("L{at}", :list(:named("L{(at + 1) % 70_000}")))
@@ -508,7 +521,7 @@ fn gaps_into_a_ring() {
 
     _ = schema.fingerprint("L0")
     text = "check Box eb94ad05a275e0d3\nBox = optional(L0)\nL0 = list(L0)"
-    many_times(() => {
+    timed("  with a harmless conflict", times: many, limit: fixed_limit, () => {
       check(schema.fill_gaps(text) == Filled { checked: ["Box"], conflicts: ["L0"] }, "a box")
       check("{schema.fingerprint("Box")}" == "eb94ad05a275e0d3", "a box's fingerprint")
     })
@@ -565,26 +578,13 @@ fn gaps_into_bulk(bulk: Bulk, size: Int) {
   timed("fill gaps from small texts that lead into: {bulk}", () => {
     for name in ["Big", "Alias", "Box", "Loop", "Turn"] {
       text = theirs.type_text(name)
-      many_times(() => check((unfilled(edit ours, text) is none) == is_alike, "{bulk} {name}"))
+      timed("  with a check of {name}", times: many, limit: fixed_limit, () => {
+        check((unfilled(edit ours, text) is none) == is_alike, "{bulk} {name}")
+      })
     }
   })
 
   check(ours.hashed_count() == count, "what filling gaps hashes")
-}
-
-// Does some small work 20,000 times. It gives up after ten seconds, since it might take an hour.
-fn many_times<E>(work: fn() fails E) fails E | TooSlow {
-  start = Clock.monotonic()
-  for done in 0..20_000 {
-    if Clock.monotonic() - start >= 10s { fail TooSlow { about: "only {done} of 20,000 calls" } }
-    work()
-  }
-}
-
-fn within_ten_seconds<E>(label: Str, work: fn() fails E) fails E | TooSlow {
-  start = Clock.monotonic()
-  timed(label, work)
-  if Clock.monotonic() - start >= 10s { fail TooSlow { about: label } }
 }
 
 fn main() {
@@ -606,7 +606,7 @@ fn main() {
   loader(size)
   tangled_text(size)
   awkward_texts(size)
-  owners_texts()
+  deep_and_long_texts()
   tangled_gaps(size)
   gaps_beside_a_ring()
   gaps_into_a_ring()
