@@ -18,7 +18,7 @@ fn type_count() -> Int { Env.args().first()?.to_int() else 100_000 }
 // The slowest step takes about 14 µs for each type, so this leaves room for a slow machine.
 fn usual_limit() -> Duration { 1s + 300us * type_count() }
 
-// This is for the steps whose work doesn't grow with the number of types.
+// This is for the steps whose work shouldn't grow with the number of types.
 const fixed_limit: Duration = 10s
 
 // A small text is sent this many times, so that a cost for each type beside it would show.
@@ -51,14 +51,19 @@ fn fare(number: Int, next: Int, other: Int) -> Type {
   ])
 }
 
-fn one_tangle(size: Int) {
-  var rng = random.new(1), schema = Schema.new()
-  timed("define records of five fields", () => {
-    for at in 0..size {
-      schema.define("Fare {at}", fare(at, (at + 1) % size, rng.below(size)))
-    }
-  })
+// The records are all on one cycle, and each also refers to another at random.
+fn tangle(size: Int, seed: u64) -> Schema {
+  var rng = random.new(seed), schema = Schema.new()
+  for at in 0..size {
+    schema.define("Fare {at}", fare(at, (at + 1) % size, rng.below(size)))
+  }
 
+  schema
+}
+
+fn one_tangle(size: Int) {
+  var schema = Schema.new()
+  timed("define records of five fields", () => { schema = tangle(size, seed: 1) })
   timed(
     "fingerprint them, all on one cycle",
     () => check(schema.fingerprints().size == size, "a tangle"),
@@ -160,9 +165,15 @@ fn aliases(size: Int) {
   })
 }
 
+fn nested_lists(depth: Int, innermost: Str) -> Type {
+  var nested: Type = :named(innermost)
+  for _ in 0..depth { nested = :list(take nested) }
+  nested
+}
+
 fn nesting(size: Int) {
-  var schema = Schema.new(), nested: Type = :named("Nested")
-  for _ in 0..size { nested = :list(take nested) }
+  var schema = Schema.new()
+  nested = nested_lists(size, "Nested")
   schema.define("Plain", :list(:named("Plain")))
   timed("define, compare and fingerprint lists nested that deep", () => {
     schema.define("Nested", nested)
@@ -344,11 +355,7 @@ fn refused_line(text: Str) -> Int? {
 }
 
 fn tangled_text(size: Int) {
-  var rng = random.new(4), ours = Schema.new(), theirs = Schema.new(), text = ""
-  for at in 0..size {
-    ours.define("Fare {at}", fare(at, (at + 1) % size, rng.below(size)))
-  }
-
+  var ours = tangle(size, seed: 4), theirs = Schema.new(), text = ""
   timed("write a tangled cycle of records as text", () => { text = ours.whole_text() })
   timed("read that text", () => check(theirs.read_text(text).is_empty(), "a tangle's names"))
   check(theirs.whole_text() == text, "a tangle's text")
@@ -435,11 +442,7 @@ fn unfilled(edit schema: Schema, text: Str) -> Refusal? {
 }
 
 fn tangled_gaps(size: Int) {
-  var rng = random.new(5), theirs = Schema.new(), ours = Schema.new()
-  for at in 0..size {
-    theirs.define("Fare {at}", fare(at, (at + 1) % size, rng.below(size)))
-  }
-
+  var theirs = tangle(size, seed: 5), ours = Schema.new()
   text = theirs.whole_text()
   timed("fill an empty schema's gaps with a tangled cycle", () => {
     check(ours.fill_gaps(text).conflicts.is_empty(), "an empty schema's conflicts")
@@ -528,27 +531,34 @@ fn gaps_into_a_ring() {
   })
 }
 
-// The ways in which a type can reach a great deal.
-type Bulk = ring | tangle | chain | aliases | nesting | wide_record | long_names
+// The ways in which a type can reach a great deal. Some have the structure of `Big = list(Big)`.
+table Bulk    | is_endless_list: Bool {
+  ring        | true
+  tangle      | false
+  chain       | false
+  aliases     | true
+  nesting     | true
+  wide_record | false
+  long_names  | false
+}
 
-// Defines Big, and returns whether it has the structure of `Big = list(Big)`.
-fn define_big(edit schema: Schema, bulk: Bulk, size: Int) -> Bool {
-  var rng = random.new(6)
-  for at in 0..size {
-    next: Type = :named("Fare {(at + 1) % size}")
-    schema.define("Fare {at}", match bulk {
-      :ring => :list(next)
-      :tangle => fare(at, (at + 1) % size, rng.below(size))
-      :chain => if at + 1 < size { :list(next) } else { :text }
-      :aliases => if at + 1 < size { next } else { :list(next) }
-      :nesting | :wide_record | :long_names => break
-    })
-  }
+// Each type is a link to the next, but for the last one.
+fn define_links(edit schema: Schema, size: Int, last: Type, link: fn(Type) -> Type) {
+  for at in 0..size - 1 { schema.define("Fare {at}", link(:named("Fare {at + 1}"))) }
+  schema.define("Fare {size - 1}", last)
+}
 
-  var big: Type = :named("Big")
+// Returns a schema in which Big reaches a great deal.
+fn schema_with_big(bulk: Bulk, size: Int) -> Schema {
+  // Big is an alias for the first of many definitions, unless it's large itself.
+  first: Type = :named("Fare 0")
+  var schema = Schema.new(), big = first
   match bulk {
-    :ring | :tangle | :chain | :aliases => big = :named("Fare 0")
-    :nesting => for _ in 0..size { big = :list(take big) }
+    :ring => define_links(edit schema, size, last: :list(first), next => :list(next))
+    :tangle => schema = tangle(size, seed: 6)
+    :chain => define_links(edit schema, size, last: :text, next => :list(next))
+    :aliases => define_links(edit schema, size, last: :list(first), next => next)
+    :nesting => big = nested_lists(size, "Big")
     :wide_record => big = :record(List<Field>.filled_by(size, at => ("{at}", :named("Big"))))
     :long_names => {
       long = "x".repeat(100 * size)
@@ -558,13 +568,12 @@ fn define_big(edit schema: Schema, bulk: Bulk, size: Int) -> Bool {
   }
 
   schema.define("Big", big)
-  bulk is :ring | :aliases | :nesting
+  schema
 }
 
 // A small text is quick whatever our hashed types reach, and however its check leads into them.
 fn gaps_into_bulk(bulk: Bulk, size: Int) {
-  var ours = Schema.new(), theirs = Schema.new()
-  is_alike = define_big(edit ours, bulk, size)
+  var ours = schema_with_big(bulk, size), theirs = Schema.new()
   _ = ours.fingerprint("Big")
   count = ours.hashed_count()
   _ = theirs.read_text("""
@@ -579,7 +588,7 @@ fn gaps_into_bulk(bulk: Bulk, size: Int) {
     for name in ["Big", "Alias", "Box", "Loop", "Turn"] {
       text = theirs.type_text(name)
       timed("  with a check of {name}", times: many, limit: fixed_limit, () => {
-        check((unfilled(edit ours, text) is none) == is_alike, "{bulk} {name}")
+        check((unfilled(edit ours, text) is none) == bulk.is_endless_list, "{bulk} {name}")
       })
     }
   })
