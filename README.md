@@ -1,9 +1,20 @@
 # typeprint
-Eight-byte fingerprints for message definitions, even ones that refer to one another in circles.
-Partners compare fingerprints to confirm that they agree. If they don't, the package finds the
-shortest field path that separates their types.
+This Stet package gives each message definition an eight-byte fingerprint, even when definitions
+refer to one another in circles, as a fare does if it contains rules that contain further fares. Two
+partners compare fingerprints to confirm that they agree on a message. If they don't, the package
+finds the shortest field path that separates their types.
 
-Add it to a program with `stet add DIR fares/typeprint`, where DIR is this folder.
+## Getting started
+Create a program and add the package to it, where DIR is the full path of this folder:
+
+```sh
+stet new app tool empty
+cd app
+stet add DIR fares/typeprint
+```
+
+Put this in the program's src/main.stet. It defines two types in a `Schema`, prints a fingerprint,
+and then finds where a partner's types differ.
 
 ```stet
 import fares/typeprint { Schema }
@@ -21,15 +32,42 @@ fn main() {
   }
 }
 ```
-demo/main.stet is a longer example, which `stet build demo/main.stet -o tmp/demo && tmp/demo` runs.
 
+Then `stet run src/main.stet` prints the two lines that are in the comments. The other examples on
+this page run in the same way. demo/main.stet is a longer one, which you can run from this folder
+with `stet run demo/main.stet`.
+
+## What's proved and what's tested
+**That a fingerprint is the right one for its type is only tested,** against a slow model and
+FORMAT.md's examples. That includes the promises that aliases and unrolling never change it, and
+that every width and field name counts. Speed is only tested too, and so is how a text is written
+and parsed.
+
+These are proved, for calls that return:
+- An edit discards the hashes of just the types that reach it, so any other type keeps the
+  fingerprint that it was given.
+- A reported path really separates the two types. It's also the shortest, provided that the hashes
+  are right.
+- A list of broken names has just those that the type reaches.
+- A refused text changes nothing, and filling gaps never changes a definition or a hash that you
+  have.
+
+[Each rule in detail](#each-rule-in-detail), below, says just how far each proof goes.
+
+## Types and calls
 A type is `boolean`, `unsigned(bits)`, `signed(bits)`, `float(bits)`, `text`, `chars(width)`,
 `list(item)`, `array(length, item)`, `optional(content)`, `record(fields)`, `choice(cases)` or
 `named(name)`. For an enumeration, use a choice whose cases are empty records.
 
 Kinds, widths and field names enter into a fingerprint. The names of types, aliases, unrolling and
-the order of declarations don't. **Nor does the order of fields,** so if yours travel by position,
-put the position in the name, as in `"02 amount"`.
+the order of declarations don't. **Nor does the order of a record's fields, or of an enumeration's
+or another choice's cases.** So partners who list `economy` and `first` in opposite orders are told
+that they agree. If your fields or cases travel by position, put the position in the name, as in
+`"02 amount"` or `"0 economy"`.
+
+A type *reaches* itself, the names that it mentions, and all that those reach. A name is *broken* if
+it's undefined, or is on a loop of nothing but aliases. You can define types in any order, since a
+broken name only matters when you ask about a type that reaches it.
 
 | Call on a `Schema` | What it does |
 |-|-|
@@ -48,8 +86,8 @@ put the position in the name, as in `"02 amount"`.
 
 Send a fingerprint with `bytes()`, and read one with `Fingerprint.from_bytes`. Two different types
 share one by chance about once in 2^64 pairs, but someone who writes both can make such a pair in
-about 2^32 tries, so it's a checksum and not a signature. FORMAT.md says how to compute the same
-fingerprints in another language.
+about 2^32 tries, which takes minutes. So it's a checksum and not a signature. FORMAT.md says how to
+compute the same fingerprints in another language.
 
 ## Loading types on demand
 A list's entries are `:undefined(name)` and `:alias_loop(name)`, as `fingerprint`'s failures are.
@@ -132,15 +170,18 @@ TEXT.md gives the form, for people who edit these files and for partners who use
 check begins, and its `fault`. It prints as in `line 3: A is defined twice`.
 
 A printed path, difference, broken name or failure spells each name as a text does. So a field named
-`a.b` prints as `"a.b"`, and a line feed as `\x0a`, and a partner's name can't forge a line of your
-output. **Names that you get as values are raw,** such as a path's steps, the checked names and the
-conflicts, so escape those if you print them yourself.
+`a.b` prints as `"a.b"`, and a line feed as `\x0a`. **Only ASCII's control characters are escaped.**
+Unicode's others, such as U+009B, U+2028 and the marks that reverse a line's direction, print as
+they are, within quotes, and some terminals and viewers act on them. **Names that you get as values
+are raw,** such as a path's steps, the checked names and the conflicts, so escape those if you print
+them yourself.
 
 A definition that's the same as before isn't an edit, so after a file is read again, the schema
 rehashes only what reaches a change. But a check has to be met by its text alone, so **each reading
 hashes all that the text's checks reach,** apart from the schema. That work isn't kept, and isn't in
-`hashed_count()`. The reader sets no limit on a text's size, and a text can take about 100 times its
-size in memory, so limit what you take from outsiders.
+`hashed_count()`. The reader sets no limit on a text's size, and a text can take about 150 times its
+size in memory: 841 KB of lines like `aaa=aab` takes over 125 MB. So limit what you take from
+outsiders.
 
 **Only what a check reaches is protected against a cut:** that keeps its structure, or the text is
 refused. A text has no end mark, so one that's cut short may still be valid. `whole_text()` has no
@@ -193,6 +234,12 @@ broken. `checked` has the names in the text's checks, as `read_text` returns the
 each name that was passed over although `read_text` would have counted it as an edit, sorted by
 bytes. So another order of fields isn't a conflict, but an alias in place of its type is.
 
+**A text can define a name that one of your own types mentions, outside any check, and so settle
+that type's fingerprint.** If you have `Fare = record(tax: Tax)` and no Tax, a partner's
+`Tax = boolean` is added, and the answer doesn't mention it. Your real Tax is then a conflict if it
+comes by `fill_gaps`, and is passed over. So load all of your own types first, and see that
+`all_broken_names()` is empty.
+
 `fill_gaps` refuses all that `read_text` does, even for a fault in a definition that it would pass
 over. **It also refuses a text with a check that wouldn't hold in your schema,** so a checked type
 always has its stated fingerprint afterward. If the text above had a check of Tax with its 64-bit
@@ -241,7 +288,7 @@ of `fingerprint` is quadratic, so use `broken_names`, as above.
 A schema keeps room for the most names that it has ever held, and `fingerprints()` looks through all
 of it. The lists of broken names and the texts don't.
 
-## What's proved and what's tested
+## Each rule in detail
 Each bold line is a rule, numbered as in NOTES.md. **Most rules are only partly proved,** and the
 words after each say which part. Three gaps run through them:
 - **That a fingerprint is the right one for its type is only tested.** The proofs cover some stages
@@ -316,9 +363,9 @@ that are laid out another way, damaged or cut short.
 
 **8. A refused text changes nothing, and an accepted one keeps its checks.** For both ways of
 reading, it's proved that a refusal leaves the schema just as it was. It's also proved that a text
-is accepted only if each check matched a fingerprint that was worked out on the side, from
-definitions and kept hashes that are all in the schema afterward. That the schema's own
-`fingerprint` then gives the same one is only tested.
+is accepted only if each check matched a fingerprint that the schema keeps, or one that was worked
+out on the side, from definitions and kept hashes that are all in the schema afterward. That the
+schema's own `fingerprint` then gives the same one is only tested.
 
 Of `read_text`, it's proved that the text's definitions are all taken in, that no other changes, and
 that it discards the hashes of just the types that reach a change.
@@ -351,12 +398,13 @@ seven shapes (test/large.stet).
 text that `read_text` accepts, the refusal has the name and line of one of the text's checks. It's
 also proved that its list has just the conflicts that this type reaches in the text, each once and
 in the order of their bytes. That there's at least one is checked on every call, and an empty list
-would panic. That this is the first check to be spoiled, and the words for the list, are only tested.
+would panic. That this is the first check to be spoiled, and the words for the list, are only
+tested.
 
-**13. A name can't forge printed words.** It's proved that a printed path, difference, broken name
-or failure has no character below 32, nor 127. That leaves out the refusal for a text that's outside
-the form, whose words are the parser's own and have no name. It's only tested that names are spelled
-as in a text, and that no two paths print the same (tests/wording.tests).
+**13. Printed words have no ASCII control character.** It's proved that a printed path, difference,
+broken name or failure has no character below 32, nor 127. That leaves out the refusal for a text
+that's outside the form, whose words are the parser's own and have no name. It's only tested that
+names are spelled as in a text, and that no two paths print the same (tests/wording.tests).
 
 It's also proved that a definition with no repeated field name is accepted, that a refused one
 changes nothing, that a fingerprint comes back from its bytes unchanged, and that `from_bytes`
@@ -367,5 +415,17 @@ with the package (tests/model.tests). Others change each bit of a width and each
 use very wide and very deep types. Speed is only tested: test/large.stet runs 100,000 types in
 awkward shapes, and fails if a step takes over about 30 s.
 
-A program that imports the package proves a few of its claims again. slow/importer.sh checks that
-it can, so run that after you change a proof.
+## Working on the package
+Run `stet test --fix` after an edit. A change has to pass `stet prove --thorough`, and then
+`stet test --thorough --scripts`. A program that imports the package proves a few of its claims
+again. slow/importer.sh checks that it can, and runs this page's examples, so run that after you
+change a proof or an example.
+
+| Files | What they do |
+|-|-|
+| typeprint.stet | It has the public calls and their claims. proved.stet has claims about several calls. |
+| definitions.stet, body.stet, states.stet | They store definitions, and discard the hashes that an edit reaches. |
+| refresh.stet, group.stet, cycle.stet, order.stet | They hash what's out of date, one group of definitions at a time. |
+| difference.stet, broken.stet, writing.stet | They answer questions. listing.stet has the search and the sort that lists and texts share. |
+| parsing.stet, reading.stet, filling.stet, merging.stet | They parse a text, judge its checks, and take in its definitions. |
+| terms.stet, paths.stet, format.stet, proofs/ | They have the terms that claims use, and the lemmas. |

@@ -23,7 +23,7 @@ pub type Step =
 pub data Difference { path: List<Step>, left: Shape?, right: Shape? }
 
 // Writes the path as in "rules[].fare?.amount". It's empty if the types differ at the top. Names
-// are spelled as in a text, so none can break a line or pass for other steps.
+// are spelled as in a text, so none has an ASCII control character, or can pass for other steps.
 pub fn Difference.path_text(self) -> Text {
   claim spelling.is_printable(result)
 

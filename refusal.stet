@@ -27,7 +27,7 @@ pub type Fault =
   // conflict that it reaches in the text, harmless or not, in the order of their bytes.
   | check_conflicts(Text, List<Text>)
 
-// Names come from outsiders, so they're spelled as in a text, where none can break a line.
+// Names come from outsiders, so they're spelled as in a text, which escapes ASCII's controls.
 pub Fault is Shown {
   fn text(self) -> Text {
     // What was expected is in the parser's own words, and has no name.
