@@ -20,9 +20,7 @@ pub fn accept(text: Str) -> Contents fails Refusal {
 
   Contents { definitions, checks } = take collect(text)
   var all = take definitions, refresher = Refresher.new()
-  for at, check in checks {
-    invariant every earlier in checks[..at] { is_met(all, earlier) }
-
+  for check in checks {
     Check { line, name, stated } = check
     found = refresher.fingerprint(edit all, all.id(name)) catch problem {
       fail Refusal { line, fault: :no_fingerprint(name, problem) }

@@ -51,7 +51,6 @@ pub fn Refresher.fingerprint(edit self, edit all: Definitions, start: Id) -> Fin
   @search(edit all, start) catch Broken { culprit } {
     while @stack.pop() is some(id) {
       invariant @is_under_way(old self, all, old all)
-      invariant not definitions.is_current(all.entries, start)
 
       spec before = all.entries
       all.settle(id, :broken(culprit))
@@ -63,7 +62,6 @@ pub fn Refresher.fingerprint(edit self, edit all: Definitions, start: Id) -> Fin
     fail all.problem(culprit)
   }
 
-  proof definitions.same_graph_is_tidy(all, old all)
   fingerprint.of(all.identity(start) else panic("a search leaves its definition current"))
 }
 

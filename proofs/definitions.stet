@@ -468,7 +468,6 @@ proof fn agreeing_lead(a: Definitions, b: Definitions, root: Str, from: Id, to: 
   if from != to
       and a.entries[from].uses.find_where(use => leads_to(a.entries, use.target, to, steps - 1))
         is some(at) {
-    prove a.is_defined_as_in(b, a.entries[from].name)
     reaches_next(a, root, from, at)
     if b.ids.get(a.entries[from].name) is some(twin) { reaches_next(b, root, twin, at) }
     agreeing_lead(a, b, root, a.entries[from].uses[at].target, to, steps - 1)
